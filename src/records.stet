@@ -1,0 +1,85 @@
+// Reads the logger's lines. README.md describes their format.
+import time
+import ./chain { Celsius, Chain }
+
+pub type Degrees = Decimal(6)
+
+// One numbered line of a reading. A value is none where the sensor didn't answer.
+pub data Part { time: Moment, first_sensor: Size, values: List<Celsius?> }
+
+pub data Fix { time: Moment, latitude: Degrees, longitude: Degrees }
+
+pub type Record = part(Part) | position(Fix) | restart
+
+pub table Damage  | message: Str {
+  unknown_kind    | "not a T, P or R record"
+  cut_short       | "no ; at the end"
+  field_count     | "wrong number of fields"
+  bad_time        | "the time isn't like 2026-11-03T06:00:00Z"
+  bad_part_number | "the chain has no such part (see --sensors and --per-line)"
+  value_count     | "wrong number of temperatures for this part (see --sensors and --per-line)"
+  bad_temperature | "a temperature isn't a number with at most 4 decimals"
+  bad_position    | "the position isn't a latitude and a longitude with at most 6 decimals"
+}
+
+fn read_time(field: Str) -> Moment { time.parse(field) else fail Damage.bad_time }
+
+fn read_value(field: Str) -> Celsius? {
+  if field.is_empty() { return none }
+  value = Celsius.read(field) else fail Damage.bad_temperature
+  value
+}
+
+// A line with too few or too many values is refused whole, since nothing says which are displaced.
+fn read_part(chain: Chain, taken_at: Moment, number: Int, fields: [Str]) -> Part {
+  // A line's place on the chain comes from its own number alone, and it fills that place exactly.
+  claim if succeeds {
+    result.first_sensor == (number - 1) * chain.per_line
+      and result.first_sensor + result.values.size == min(number * chain.per_line, chain.sensors)
+      and result.values.size == fields.size
+  }
+
+  stretch = chain.stretch_of(number) else fail Damage.bad_part_number
+  if fields.size != stretch.end - stretch.first { fail Damage.value_count }
+
+  var values = List<Celsius?>()
+  for field in fields { values.push(read_value(field)) }
+  Part { time: taken_at, first_sensor: stretch.first, values }
+}
+
+fn read_fix(taken_at: Moment, north: Str, east: Str) -> Fix {
+  latitude = Degrees.read(north) else fail Damage.bad_position
+  longitude = Degrees.read(east) else fail Damage.bad_position
+  if not (-90 <= latitude <= 90 and -180 <= longitude <= 180) { fail Damage.bad_position }
+  Fix { time: taken_at, latitude, longitude }
+}
+
+// Returns none for a blank line or a comment.
+pub fn read_record(chain: Chain, raw_line: [u8]) -> Record? {
+  trimmed = raw_line.trim()
+  if trimmed.is_empty() or trimmed.starts_with("#") { return none }
+
+  line = trimmed.utf8_lossy()
+
+  // Without the mark at the end, a line that was cut inside its last number would look whole.
+  body = line.strip_suffix(";") else fail Damage.cut_short
+  fields = body.split(',').map(field => field.trim())
+  match fields {
+    ["T", stamp, digits, ..] => {
+      number = digits.to_int() else fail Damage.bad_part_number
+      :part(read_part(chain, read_time(stamp), number, fields[3..]))
+    }
+    ["P", stamp, north, east] => :position(read_fix(read_time(stamp), north, east))
+    // The clock may be unset after a restart, so the rest of this record isn't read.
+    ["R", ..] => :restart
+    ["T" | "P", ..] => fail Damage.field_count
+    else => fail Damage.unknown_kind
+  }
+}
+
+// Says whether a damaged line has to be taken for a restart. When the power fails in the middle of
+// a line, the restart record lands on the end of it, and no other record has an R in it.
+pub fn may_hide_restart(damaged_line: [u8]) -> Bool {
+  line = damaged_line.trim()
+  line.has('R') or not (line.starts_with("T,") or line.starts_with("P,"))
+}

@@ -1,0 +1,56 @@
+const five = Chain { sensors: 5, per_line: 2, spacing: 0.02 }
+const noon = "2026-11-03T12:00:00Z"
+
+fn read_line(line: Str) -> Record? { read_record(five, line) }
+
+test "a part is placed by its number, and the last may be short" {
+  at = read_time(noon)
+  expect read_line("T,{noon},1,-20.5,-19.0625;")
+    == :part(Part { time: at, first_sensor: 0, values: [-20.5, -19.0625] })
+  expect read_line(" T, {noon}, 3, -1.8; ")
+    == :part(Part { time: at, first_sensor: 4, values: [-1.8] })
+}
+
+test "a sensor that didn't answer keeps its place" {
+  expect read_line("T,{noon},2,,-3;")
+    == :part(Part { time: read_time(noon), first_sensor: 2, values: [none, -3.0] })
+}
+
+test "positions, restarts, comments and blank lines" {
+  expect read_line("P,{noon},84.5,-120.25;")
+    == :position(Fix { time: read_time(noon), latitude: 84.5, longitude: -120.25 })
+  expect read_line(each("R;", "R,{noon},watchdog;", "R,no clock;")) == :restart
+  expect read_line(each("", "  ", "# deployed today")) is none
+}
+
+test "a damaged line is refused whole" {
+  expect read_line(
+    each("T,{noon},1,-20;", "T,{noon},1,1,2,3;", "T,{noon},3,1,2;")
+  ) fails :value_count
+  expect read_line(
+    "T,{noon},{each("0", "4", "-1", "x", "9223372036854775807")},1,2;"
+  ) fails :bad_part_number
+  expect read_line(
+    "T,{noon},1,1,{each("nan", "1.23456", "-", "99999999999999999999")};"
+  ) fails :bad_temperature
+  expect read_line("T,2026-02-30T00:00:00Z,1,1,2;") fails :bad_time
+  expect read_line("P,{noon},{each("90.1,0", "80,181", "80,")};") fails :bad_position
+  expect read_line(each("T;", "P,{noon},80;")) fails :field_count
+  expect read_line("X,{noon};") fails :unknown_kind
+}
+
+test "a line that's cut anywhere is refused" {
+  line = "T,{noon},1,-20.5,-19.25;"
+  expect read_line(line[..each(1..line.size)]) fails :cut_short
+}
+
+test "a restart is suspected wherever a damaged line could have held one" {
+  expect may_hide_restart(each("R,2026-11", "?,{noon};", "T,{noon},1,-2R,{noon};"))
+  expect not may_hide_restart(each("T,{noon},1,-2", "P,{noon},8"))
+}
+
+test "no bytes make the reader panic" (position: u8, new_byte: u8) {
+  var line = copy "T,{noon},1,-20.5,-19.25;".bytes
+  line[Int(position) % line.size] = new_byte
+  _ = read_record(five, line) catch _ { none }
+}
