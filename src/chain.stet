@@ -26,3 +26,10 @@ pub fn Chain.stretch_of(self, part_number: Int) -> Stretch? {
   if first >= @sensors { return none }
   Stretch { first, end: min(first + @per_line, @sensors) }
 }
+
+// Depths are measured down from the top sensor.
+pub fn Chain.depth_of(self, sensor: Size) -> Meters {
+  require sensor < @sensors
+
+  Meters.units(@spacing.units * sensor)
+}

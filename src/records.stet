@@ -55,7 +55,7 @@ fn read_fix(taken_at: Moment, north: Str, east: Str) -> Fix {
 }
 
 // Returns none for a blank line or a comment.
-pub fn read_record(chain: Chain, raw_line: [u8]) -> Record? {
+fn read_record(chain: Chain, raw_line: [u8]) -> Record? {
   trimmed = raw_line.trim()
   if trimmed.is_empty() or trimmed.starts_with("#") { return none }
 
@@ -79,7 +79,18 @@ pub fn read_record(chain: Chain, raw_line: [u8]) -> Record? {
 
 // Says whether a damaged line has to be taken for a restart. When the power fails in the middle of
 // a line, the restart record lands on the end of it, and no other record has an R in it.
-pub fn may_hide_restart(damaged_line: [u8]) -> Bool {
+fn may_hide_restart(damaged_line: [u8]) -> Bool {
   line = damaged_line.trim()
   line.has('R') or not (line.starts_with("T,") or line.starts_with("P,"))
+}
+
+// Adds a line's record to the log. A damaged line is left out, and the reason is returned.
+pub fn add_line(edit log: List<Record>, chain: Chain, line: [u8]) -> Damage? {
+  found = read_record(chain, line) catch damage {
+    if may_hide_restart(line) { log.push(:restart) }
+    return damage
+  }
+
+  if found is some(record) { log.push(record) }
+  none
 }
