@@ -3,6 +3,7 @@ import cli
 import io
 import ./assembly
 import ./chain { Chain, SensorCount, Spacing }
+import ./readings { Reading }
 import ./records { Record }
 import ./report
 
@@ -36,7 +37,11 @@ fn print_results(log: [Record], chain: Chain) {
   profiles = assembly.assemble(log, chain.sensors)
   io.with_stdout(add => {
     add(report.temperatures_header)
-    for index, profile in profiles { add(report.temperature_lines(chain, index + 1, profile)) }
+    for index, profile in profiles {
+      var screened = profile.temperatures.map(value => Reading.of(value))
+      readings.mark_spikes(edit screened)
+      add(report.temperature_lines(chain, index + 1, profile.time, screened))
+    }
   })
 }
 

@@ -11,10 +11,10 @@ fn with_tool(scene: fn()) {
 
 test "prints each sensor at its depth, from a file or from standard input" with scenarios {
   stdout = """
-    profile,time,sensor,depth_m,temperature_c
-    1,{noon},1,0.000,-20.5
-    1,{noon},2,0.100,
-    1,{noon},3,0.200,-1.8125
+    profile,time,sensor,depth_m,temperature_c,status
+    1,{noon},1,0.000,-20.5,good
+    1,{noon},2,0.100,,missing
+    1,{noon},3,0.200,-1.8125,good
 
     """
   with_tool(() => {
@@ -27,13 +27,13 @@ test "prints each sensor at its depth, from a file or from standard input" with 
 test "a restart on the end of a cut line still separates the parts" with scenarios {
   input = "T,{noon},1,-20,-19;\nT,{noon},2,-1R,{noon},watchdog;\nT,{noon},2,-2;\n"
   stdout = """
-    profile,time,sensor,depth_m,temperature_c
-    1,{noon},1,0.000,-20
-    1,{noon},2,0.100,-19
-    1,{noon},3,0.200,
-    2,{noon},1,0.000,
-    2,{noon},2,0.100,
-    2,{noon},3,0.200,-2
+    profile,time,sensor,depth_m,temperature_c,status
+    1,{noon},1,0.000,-20,good
+    1,{noon},2,0.100,-19,good
+    1,{noon},3,0.200,,missing
+    2,{noon},1,0.000,,missing
+    2,{noon},2,0.100,,missing
+    2,{noon},3,0.200,-2,good
 
     """
   stderr = "icebuoy: skipped line 2: {records.Damage.value_count.message}\n"
