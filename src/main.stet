@@ -3,16 +3,17 @@ import cli
 import io
 import ./assembly
 import ./chain { Chain, SensorCount, Spacing }
-import ./readings { Reading }
 import ./records { Record }
 import ./report
+import ./screening { Repeats }
 
 // Assembles an ice buoy's temperature profiles.
 data Options {
-  log: cli.FileOrDash?,   // the logger's file (standard input if there's none)
-  sensors: SensorCount,   // how many thermometers the chain has
-  per_line: SensorCount,  // how many temperatures the logger writes on a full line
-  spacing: Spacing,       // the distance between thermometers, in meters
+  log: cli.FileOrDash?,      // the logger's file (standard input if there's none)
+  sensors: SensorCount,      // how many thermometers the chain has
+  per_line: SensorCount,     // how many temperatures the logger writes on a full line
+  spacing: Spacing,          // the distance between thermometers, in meters
+  stuck_after: Repeats = 6,  // how many equal readings in a row make a sensor suspect
 }
 
 Options is cli.Cli { log as "LOG", spacing as "--spacing METERS" }
@@ -33,14 +34,13 @@ fn read_input(file: cli.FileOrDash?, chain: Chain) -> Input {
   Input { log, has_damage }
 }
 
-fn print_results(log: [Record], chain: Chain) {
+fn print_results(log: [Record], chain: Chain, options: Options) {
   profiles = assembly.assemble(log, chain.sensors)
+  history = screening.screen(profiles, chain, options.stuck_after)
   io.with_stdout(add => {
     add(report.temperatures_header)
     for index, profile in profiles {
-      var screened = profile.temperatures.map(value => Reading.of(value))
-      readings.mark_spikes(edit screened)
-      add(report.temperature_lines(chain, index + 1, profile.time, screened))
+      add(report.temperature_lines(chain, index + 1, profile.time, history[index]))
     }
   })
 }
@@ -49,7 +49,9 @@ fn main() -> u8 {
   options = cli.read<Options>("icebuoy") catch e { return cli.report(e) }
   chain = Chain { sensors: options.sensors, per_line: options.per_line, spacing: options.spacing }
   input = read_input(options.log, chain) catch e { return io.report(2, "icebuoy: {e}") }
-  print_results(input.log, chain) catch e { return io.report(3, "icebuoy: output was lost: {e}") }
+  print_results(input.log, chain, options) catch e {
+    return io.report(3, "icebuoy: output was lost: {e}")
+  }
 
   if input.has_damage { 1 } else { 0 }
 }

@@ -4,7 +4,12 @@ import ./chain { Celsius }
 // Wider than any weather at sea, but without the codes that failed sensors send, such as 85 or -99.
 pub type Temperature = Celsius where -80 <= it <= 60
 
-pub type Reading = good(Temperature) | spike(Temperature) | out_of_range(Celsius) | missing
+pub type Reading =
+  | good(Temperature)
+  | spike(Temperature)
+  | stuck(Temperature)
+  | out_of_range(Celsius)
+  | missing
 
 // A good reading, and the sensor that it came from.
 pub data Sample { sensor: Size, temperature: Temperature }
@@ -14,6 +19,15 @@ const spike_limit: Celsius = 0.5
 
 // A sensor at the end of a profile is only judged by a neighbor that's within this many places.
 const end_reach = 3
+
+// Water under sea ice is near its freezing point, about -1.8 °C. This allows for fresher water, and
+// for a sensor's own error.
+pub const coldest_seawater: Celsius = -2.5
+const warmest_seawater: Celsius = -1
+
+pub fn is_seawater(temperature: Celsius) -> Bool {
+  coldest_seawater <= temperature <= warmest_seawater
+}
 
 pub fn Reading.of(value: Celsius?) -> Reading {
   claim result.value() == value
@@ -25,16 +39,21 @@ pub fn Reading.of(value: Celsius?) -> Reading {
 // Returns what the logger wrote, whether or not it's believed.
 pub fn Reading.value(self) -> Celsius? {
   match self {
-    :good(temperature) | :spike(temperature) => temperature
+    :good(temperature) | :spike(temperature) | :stuck(temperature) => temperature
     :out_of_range(logged) => logged
     :missing => none
   }
+}
+
+pub fn Reading.if_good(self) -> Temperature? {
+  if self is :good(temperature) { temperature } else { none }
 }
 
 pub fn Reading.status(self) -> Str {
   match self {
     :good(_) => "good"
     :spike(_) => "spike"
+    :stuck(_) => "stuck"
     :out_of_range(_) => "out_of_range"
     :missing => "missing"
   }
@@ -53,9 +72,14 @@ pub fn good_samples(readings: [Reading]) -> List<Sample> {
   samples
 }
 
-// Takes out the worst spike first, since a spike makes its neighbors look wrong too.
+// Judges the spikes afresh. It takes out the worst first, since a spike makes its neighbors look
+// wrong too.
 pub fn mark_spikes(edit readings: [Reading]) {
   claim every sensor, reading in readings { reading.value() == (old readings)[sensor].value() }
+
+  for edit reading in readings {
+    if reading is :spike(temperature) { reading = :good(temperature) }
+  }
 
   loop {
     samples = good_samples(readings)
@@ -64,51 +88,55 @@ pub fn mark_spikes(edit readings: [Reading]) {
   }
 }
 
+// The ends are judged last, since a spike beside one would take it down too.
 fn worst_spike(samples: [Sample]) -> Size? {
   if samples.size < 3 { return none }
 
-  var worst: Size? = none, worst_score: Celsius = 0
-  for at, sample in samples {
-    excess = (Celsius(sample.temperature) - expected_at(samples, at)).abs()
-    if excess <= spike_limit { continue }
-    score = excess + bulge(samples, at)
-    if score > worst_score {
+  last = samples.size - 1
+  var worst: Size? = none, worst_excess = spike_limit
+  for at in 1..last {
+    excess = (running_median(samples, at) - samples[at].temperature).abs()
+    if excess > worst_excess and not follows_a_trend(samples, at) {
       worst = at
-      worst_score = score
+      worst_excess = excess
     }
   }
 
-  worst
+  if worst is not none { return worst }
+  if is_stray_end(samples[0], samples[1], samples[2]) { return 0 }
+  if is_stray_end(samples[last], samples[last - 1], samples[last - 2]) { return last }
+  none
 }
 
-// The running median. Wherever the temperature only rises or only falls, that's the reading itself,
-// so the bends at the boundaries are never taken for spikes.
-fn expected_at(samples: [Sample], at: Size) -> Celsius {
-  if at == 0 { return expected_at_end(samples[0], samples[1], samples[2]) }
-  if at == samples.size - 1 {
-    return expected_at_end(samples[at], samples[at - 1], samples[at - 2])
-  }
-
+// Wherever the temperature only rises or only falls, this is the reading itself, so the bends at
+// the boundaries aren't taken for spikes.
+fn running_median(samples: [Sample], at: Size) -> Celsius {
   radius = min(2, min(at, samples.size - 1 - at))
   median(samples[at - radius..at + radius + 1].map(sample => Celsius(sample.temperature)))
 }
 
-// Tukey's rule: the end may carry on the trend of the two before it, at up to twice their slope.
-fn expected_at_end(end: Sample, next: Sample, after_next: Sample) -> Celsius {
-  distance = (end.sensor - next.sensor).abs()
-  if distance > end_reach { return end.temperature }
-
-  step = Celsius(next.temperature) - after_next.temperature
-  median([end.temperature, next.temperature, step * (2 * distance) + next.temperature])
+// The coldest point of the snow, or a sensor beside a block of failed ones, is far from its median
+// too. But unlike a spike, it's in line with two of the readings next to it.
+fn follows_a_trend(samples: [Sample], at: Size) -> Bool {
+  is_in_line(samples[at], samples[at - 1], samples[at + 1])
+    or (at >= 2 and is_in_line(samples[at], samples[at - 2], samples[at - 1]))
+    or (at + 2 < samples.size and is_in_line(samples[at], samples[at + 1], samples[at + 2]))
 }
 
-// How far a reading is from the mean of the two beside it. In steep snow, a bad reading and its
-// neighbor are equally far from their medians, and this tells them apart.
-fn bulge(samples: [Sample], at: Size) -> Celsius {
-  if at == 0 or at == samples.size - 1 { return 0 }
+fn is_in_line(sample: Sample, upper: Sample, lower: Sample) -> Bool {
+  rise = (Celsius(lower.temperature) - upper.temperature) * (sample.sensor - upper.sensor)
+  expected = rise.div(lower.sensor - upper.sensor, :half_even) + upper.temperature
+  (expected - sample.temperature).abs() <= spike_limit
+}
 
-  mean = (Celsius(samples[at - 1].temperature) + samples[at + 1].temperature).div(2, :half_even)
-  (mean - samples[at].temperature).abs()
+// Tukey's rule: the end may carry on the trend of the two before it, at up to twice their slope.
+fn is_stray_end(end: Sample, next: Sample, after_next: Sample) -> Bool {
+  distance = (end.sensor - next.sensor).abs()
+  if distance > end_reach { return false }
+
+  step = Celsius(next.temperature) - after_next.temperature
+  expected = median([end.temperature, next.temperature, step * (2 * distance) + next.temperature])
+  (expected - end.temperature).abs() > spike_limit
 }
 
 fn median(values: [Celsius]) -> Celsius { values.sorted()[values.size / 2] }

@@ -34,6 +34,11 @@ test "two wrong sensors side by side are both found" {
   expect spikes([-9, -8, -7, 0, 0, -4, -3, -2]) == [3, 4]
 }
 
+test "a block of wrong sensors, or a cold layer in the snow, doesn't make its neighbors spikes" {
+  expect spikes([0, 0, 0, -20, -15, -10, -9, -8, -7, -6]).is_empty()
+  expect spikes([-10, -10, -10, -13, -16, -19, -16, -13, -10, -9, -8]).is_empty()
+}
+
 test "the step across a missing line isn't a spike" {
   expect spikes([-30, -30, -30, none, none, none, none, -2, -2, -2]).is_empty()
   expect spikes([-30, -30, -30, none, none, none, none, -2]).is_empty()

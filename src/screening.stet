@@ -1,0 +1,125 @@
+// Judges every reading in the log, and finds the sensors that are stuck.
+//
+// Repeating a value isn't enough to be stuck, since the sea holds a healthy sensor at one
+// temperature for months. The sensors around it have to show that it should have moved.
+import ./assembly { Profile }
+import ./chain { Celsius, Chain, Meters }
+import ./readings { Reading, Temperature }
+
+pub type Repeats = Int where it >= 2
+
+// A sensor's neighbor has to move by this much to show that the sensor should have moved too.
+const telling_move: Celsius = 0.5
+
+// A held value is out of place if it's this far from its surroundings.
+const telling_step: Celsius = 1
+
+// Melting snow and ice stay at about 0 °C, which a sensor may read as high as this.
+const warmest_melt: Celsius = 0.5
+
+// How far down to look for a sign that a sensor isn't in the sea. If there were no limit, one
+// erratic sensor at the end of the chain would condemn every steady one in the water above it.
+const sea_reach: Meters = 0.2
+
+// How many sensors have to read seawater to show that the next one down is in the sea.
+const sea_witnesses = 3
+
+// One sensor's value, and the consecutive profiles that gave it. Gaps in its readings are skipped.
+data Hold { sensor: Size, temperature: Temperature, profiles: List<Size> }
+
+data Spread { low: Celsius, high: Celsius }
+
+// Returns each profile's readings. It looks at the whole log, so that a sensor is marked from the
+// profile in which it stuck, and not only from the one that gave it away.
+pub fn screen(profiles: [Profile], chain: Chain, min_repeats: Repeats) -> List<List<Reading>> {
+  var history = profiles.map(profile => profile.temperatures.map(value => Reading.of(value)))
+
+  // Spikes are marked first so that they can't count against a neighbor.
+  for edit row in history { readings.mark_spikes(edit row) }
+
+  // This goes from the top down, so that `is_wrong_for_the_sea` can look past stuck sensors.
+  for sensor in 0..chain.sensors {
+    for hold in holds(history, sensor) {
+      if hold.profiles.size < min_repeats or not is_stuck(hold, history, chain) { continue }
+      for at in hold.profiles { history[at][sensor] = :stuck(hold.temperature) }
+    }
+  }
+
+  // With the stuck sensors gone, a neighbor that looked like a spike may be fine after all.
+  for edit row in history { readings.mark_spikes(edit row) }
+
+  history
+}
+
+fn holds(history: [List<Reading>], sensor: Size) -> List<Hold> {
+  var found = List<Hold>()
+  for at, row in history {
+    (:good(temperature) | :spike(temperature)) = row[sensor] else continue
+    if found.last()?.temperature == temperature {
+      found[found.size - 1].profiles.push(at)
+    } else {
+      found.push(Hold { sensor, temperature, profiles: [at] })
+    }
+  }
+
+  found
+}
+
+fn is_stuck(hold: Hold, history: [List<Reading>], chain: Chain) -> Bool {
+  if is_wrong_for_the_sea(hold, history) { return true }
+
+  is_seawater = readings.is_seawater(hold.temperature)
+  reach = if is_seawater { sea_reach.units.ceil_div(chain.spacing.units) } else { chain.sensors }
+  below = nearest_change(hold, history, 1, min(reach, chain.sensors - 1 - hold.sensor))
+
+  // Freezing or melting can hold a sensor still whatever happens above it, but not with colder ice
+  // changing right beneath it.
+  if readings.coldest_seawater <= hold.temperature <= warmest_melt {
+    return below is some(spread)
+      and has_moved(spread)
+      and spread.low + telling_step <= hold.temperature
+  }
+
+  above = nearest_change(hold, history, -1, hold.sensor)
+  [above, below].any(side => side is some(spread) and has_moved(spread))
+}
+
+fn has_moved(spread: Spread) -> Bool { spread.high - spread.low >= telling_move }
+
+// Finds the nearest sensor in a direction that changed at all during the hold, which looks past the
+// rest of a block that stuck together.
+fn nearest_change(hold: Hold, history: [List<Reading>], direction: Int, reach: Int) -> Spread? {
+  for distance in 1..=reach {
+    neighbor = hold.sensor + direction * distance
+    values = hold.profiles.filter_map(at => history[at][neighbor].if_good())
+    if values.min() is some(low) and values.max() is some(high) and low < high {
+      return Spread { low, high }
+    }
+  }
+
+  none
+}
+
+// Nothing moves in the sea, so a sensor that's stuck there shows only by its value.
+fn is_wrong_for_the_sea(hold: Hold, history: [List<Reading>]) -> Bool {
+  if readings.is_seawater(hold.temperature) { return false }
+
+  out_of_place = hold.profiles.count(at => {
+    above = nearest_above(history[at], hold.sensor)
+    above.size == sea_witnesses and above.all(water => {
+      readings.is_seawater(water) and (Celsius(water) - hold.temperature).abs() >= telling_step
+    })
+  })
+
+  out_of_place * 2 > hold.profiles.size
+}
+
+fn nearest_above(row: [Reading], sensor: Size) -> List<Temperature> {
+  var found = List<Temperature>()
+  for reading in reverse row[..sensor] {
+    if found.size == sea_witnesses { break }
+    if reading is :good(temperature) { found.push(temperature) }
+  }
+
+  found
+}

@@ -1,0 +1,92 @@
+// Twenty sensors: air down to 3, snow down to 5, ice down to 13, and then the sea.
+const twenty = Chain { sensors: 20, per_line: 20, spacing: 0.1 }
+
+fn true_temperature(day: Int, sensor: Int) -> Celsius {
+  air: Celsius = Celsius.units(-200_000 - day * 10_000)
+  ice_top = air.div(2, :down)
+  if sensor <= 3 { return air }
+  if sensor <= 5 { return air + (ice_top - air).div(2, :down) * (sensor - 3) }
+  if sensor < 13 {
+    return ice_top + (-1.8 - ice_top).div(8, :down) * (sensor - 5)
+  }
+
+  -1.8
+}
+
+// Screens ten days of cooling, with `fault` deciding what each sensor reports.
+fn screened(fault: fn(Int, Int, Celsius) -> Celsius?) -> List<List<Reading>> {
+  profiles = List.filled_by(10, day => Profile {
+    time: Moment.epoch() + 24h * day,
+    first_record: day,
+    end_record: day + 1,
+    temperatures: List.filled_by(20, sensor => fault(day, sensor, true_temperature(day, sensor))),
+  })
+
+  screen(profiles, twenty, 6)
+}
+
+fn with_status(row: [Reading], status: Str) -> List<Int> {
+  List.filled_by(row.size, sensor => Int(sensor)).filter(sensor => row[sensor].status() == status)
+}
+
+test "sensors that the sea holds still aren't stuck" {
+  expect screened((_, _, real) => real).all(row => row.all(reading => reading is :good(_)))
+}
+
+test "a sensor in the air, snow or ice is marked from the day that it stuck" {
+  failed = each(0..13)
+  history = screened((day, sensor, real) => {
+    if sensor == failed and day >= 3 { true_temperature(3, sensor) } else { real }
+  })
+
+  for day, row in history {
+    expect with_status(row, "stuck") == if day >= 3 { [failed] } else { [] }
+    expect with_status(row, "spike").is_empty()
+  }
+}
+
+test "a block that sticks at a wrong value is found, wherever it is" {
+  first = each(0, 6, 17)
+  wrong: Celsius = each(0.0, -45.0, 12.5)
+  history = screened((_, sensor, real) => if first <= sensor < first + 3 { wrong } else { real })
+  expect history.all(row => with_status(row, "stuck") == [first, first + 1, first + 2])
+}
+
+test "a sensor that still reads seawater after it's frozen in is stuck" {
+  history = screened((_, sensor, real) => if sensor == 9 { -1.8 } else { real })
+  expect history.all(row => with_status(row, "stuck") == [9])
+}
+
+test "missing lines don't hide a stuck sensor" {
+  history = screened((day, sensor, real) => {
+    if day % 4 == 2 { none } else if sensor == 8 { -9.0 } else { real }
+  })
+
+  for day, row in history {
+    expect with_status(row, "stuck") == if day % 4 == 2 { [] } else { [8] }
+  }
+}
+
+test "five repeats aren't enough, and a sensor that recovers is trusted again" {
+  days = each(5, 6)
+  history = screened((day, sensor, real) => if sensor == 1 and day < days { -20.0 } else { real })
+  for day, row in history {
+    expect with_status(row, "stuck") == if days == 6 and day < 6 { [1] } else { [] }
+  }
+}
+
+test "an erratic sensor in the sea doesn't condemn the steady ones" {
+  erratic = each(15..20)
+  history = screened((day, sensor, real) => {
+    if sensor == erratic { Celsius.units(-50_000 - day * 7000) } else { real }
+  })
+
+  expect history.all(row => with_status(row, "stuck").is_empty())
+  expect history.all(row => with_status(row, "spike") == [erratic])
+}
+
+test "screening changes no value" (values: [[Celsius?; 20]; 10]) {
+  for day, row in screened((day, sensor, _) => values[day][sensor]) {
+    for sensor, reading in row { expect reading.value() == values[day][sensor] }
+  }
+}
