@@ -1,11 +1,11 @@
 // The command: reads a buoy's log, and prints its profiles as CSV. Only this module uses ports.
 import cli
 import io
-import ./assembly
 import ./chain { Chain, SensorCount, Spacing }
 import ./records { Record }
 import ./report
 import ./screening { Repeats }
+import ./survey
 
 // Assembles an ice buoy's temperature profiles.
 data Options {
@@ -14,6 +14,7 @@ data Options {
   per_line: SensorCount,     // how many temperatures the logger writes on a full line
   spacing: Spacing,          // the distance between thermometers, in meters
   stuck_after: Repeats = 6,  // how many equal readings in a row make a sensor suspect
+  temperatures: Bool,        // print every reading, in place of one row for each profile
 }
 
 Options is cli.Cli { log as "LOG", spacing as "--spacing METERS" }
@@ -35,12 +36,14 @@ fn read_input(file: cli.FileOrDash?, chain: Chain) -> Input {
 }
 
 fn print_results(log: [Record], chain: Chain, options: Options) {
-  profiles = assembly.assemble(log, chain.sensors)
-  history = screening.screen(profiles, chain, options.stuck_after)
+  rows = survey.survey(log, chain, options.stuck_after)
   io.with_stdout(add => {
-    add(report.temperatures_header)
-    for index, profile in profiles {
-      add(report.temperature_lines(chain, index + 1, profile.time, history[index]))
+    if options.temperatures {
+      add(report.temperatures_header)
+      for index, row in rows { add(report.temperature_lines(index + 1, row, chain)) }
+    } else {
+      add(report.summary_header)
+      for index, row in rows { add(report.summary_line(index + 1, row)) }
     }
   })
 }

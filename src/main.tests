@@ -18,9 +18,9 @@ test "prints each sensor at its depth, from a file or from standard input" with 
 
     """
   with_tool(() => {
-    expect run_command("{three} log") == CommandResult { stdout }
-    expect run_command(three, input: whole_log) == CommandResult { stdout }
-    expect run_command("{three} -", input: whole_log) == CommandResult { stdout }
+    expect run_command("{three} --temperatures log") == CommandResult { stdout }
+    expect run_command("{three} --temperatures", input: whole_log) == CommandResult { stdout }
+    expect run_command("{three} --temperatures -", input: whole_log) == CommandResult { stdout }
   })
 }
 
@@ -38,7 +38,19 @@ test "a restart on the end of a cut line still separates the parts" with scenari
     """
   stderr = "icebuoy: skipped line 2: {records.Damage.value_count.message}\n"
   with_tool(() => {
-    expect run_command(three, input: input) == CommandResult { exit_code: 1, stdout, stderr }
+    expect run_command("{three} --temperatures", input: input)
+      == CommandResult { exit_code: 1, stdout, stderr }
+  })
+}
+
+test "prints one row for each profile" with scenarios {
+  input = "P,{noon},84.5,-0.25;\n{whole_log}R;\nT,2000-01-01T00:00:00Z,1,-20,85;\n"
+  stdout = report.summary_header
+    + "1,{noon},84.5,-0.25,{noon},2,,,incomplete\n"
+    + "2,2000-01-01T00:00:00Z,84.5,-0.25,{noon},3,,2,incomplete bad_sensors restart clock old_position\n"
+  with_tool(() => {
+    expect run_command(three, input: input) == CommandResult { stdout }
+    expect run_command(three, input: "") == CommandResult { stdout: report.summary_header }
   })
 }
 

@@ -2,20 +2,61 @@
 import time
 import ./chain { Chain }
 import ./readings { Reading }
+import ./survey { Row }
+
+pub const summary_header = "profile,time,latitude,longitude,position_time,"
+  + "missing_sensors,stuck_sensors,rejected_sensors,marks\n"
 
 pub const temperatures_header = "profile,time,sensor,depth_m,temperature_c,status\n"
 
-fn time_cell(moment: Moment) -> Text { time.format(moment).replace(".000Z", "Z") }
+// Profiles are numbered from 1.
+pub fn summary_line(number: Int, row: Row) -> Text {
+  cells: List<Text> = [
+    "{number}",
+    time_cell(row.time),
+    row.fix.map(fix => fix.latitude.text().without_trailing_zeros()) else "",
+    row.fix.map(fix => fix.longitude.text().without_trailing_zeros()) else "",
+    row.fix.map(fix => time_cell(fix.time)) else "",
+    sensors_cell(row.readings, reading => reading is :missing),
+    sensors_cell(row.readings, reading => reading is :stuck(_)),
+    sensors_cell(row.readings, reading => reading is :spike(_) | :out_of_range(_)),
+    if row.marks.is_empty() { "ok" } else { row.marks.map(mark => mark.name).join(" ") },
+  ]
 
-// Returns a line for each sensor. Profiles are numbered from 1.
-pub fn temperature_lines(chain: Chain, number: Int, moment: Moment, profile: [Reading]) -> Text {
-  taken_at = time_cell(moment)
+  cells.join(",") + "\n"
+}
+
+// Returns a line for each sensor.
+pub fn temperature_lines(number: Int, row: Row, chain: Chain) -> Text {
+  taken_at = time_cell(row.time)
   var lines = ""
-  for sensor, reading in profile {
+  for sensor, reading in row.readings {
     depth = chain.depth_of(sensor)
     temperature = reading.value().map(t => t.text().without_trailing_zeros()) else ""
     lines.add("{number},{taken_at},{sensor + 1},{depth},{temperature},{reading.status()}\n")
   }
 
   lines
+}
+
+fn time_cell(moment: Moment) -> Text { time.format(moment).replace(".000Z", "Z") }
+
+// Lists sensors as in "3 7..9". A spreadsheet would take "7-9" for a date.
+fn sensors_cell(profile: [Reading], is_listed: fn(Reading) -> Bool) -> Text {
+  var runs = List<Text>(), first = 1
+  for run in profile.chunks_by(reading => is_listed(reading)) {
+    if is_listed(run[0]) {
+      runs.push(if run.size == 1 { "{first}" } else { "{first}..{first + run.size - 1}" })
+    }
+
+    first += run.size
+  }
+
+  runs.join(" ")
+}
+
+test "sensors are listed from 1, with runs shortened" {
+  profile: List<Reading> = [:missing, :good(0), :missing, :missing, :missing, :good(0), :missing]
+  expect sensors_cell(profile, reading => reading is :missing) == "1 3..5 7"
+  expect sensors_cell(profile, reading => reading is :stuck(_)) == ""
 }

@@ -21,7 +21,7 @@ expect_text() {
 chain='--sensors 3 --per-line 2 --spacing 0.1'
 
 printf 'T,2026-11-03T12:00:00Z,2,-1.8;\n' > log
-expect_exit 0 "$PROGRAM" $chain log
+expect_exit 0 "$PROGRAM" $chain --temperatures log
 expect_text out '1,2026-11-03T12:00:00Z,3,0.200,-1.8'
 
 printf 'T,2026-11-03T18:00:00Z,2,-1' >> log

@@ -1,0 +1,86 @@
+// Puts together all that's known about each profile.
+import ./assembly { Profile }
+import ./chain { Chain }
+import ./readings { Reading }
+import ./records { Fix, Record }
+import ./screening { Repeats }
+
+// README.md explains each of these, by the same name.
+pub type Mark = incomplete | bad_sensors | restart | clock | unchanged | no_position | old_position
+
+pub data Row { time: Moment, fix: Fix?, readings: List<Reading>, marks: List<Mark> }
+
+// Ice drifts some kilometers in a day.
+const max_fix_age = 24h
+
+pub fn survey(log: [Record], chain: Chain, min_repeats: Repeats) -> List<Row> {
+  profiles = assembly.assemble(log, chain.sensors)
+  history = screening.screen(profiles, chain, min_repeats)
+  fixes = find_fixes(log)
+
+  var rows = List<Row>()
+  for index, screened in take history {
+    profile = profiles[index]
+    fix = nearest_fix(fixes, profile)
+    marks =
+      sensor_marks(screened) + logger_marks(log, profiles, index) + fix_marks(fix, profile.time)
+    rows.push(Row { time: profile.time, fix, readings: screened, marks })
+  }
+
+  rows
+}
+
+data LoggedFix { record: Size, fix: Fix }
+
+fn find_fixes(log: [Record]) -> List<LoggedFix> {
+  var fixes = List<LoggedFix>()
+  for at, record in log {
+    if record is :position(fix) { fixes.push(LoggedFix { record: at, fix }) }
+  }
+
+  fixes
+}
+
+// Only the fixes on either side of the profile in the log are considered, since the same time can
+// come round again after the clock is reset.
+fn nearest_fix(fixes: [LoggedFix], profile: Profile) -> Fix? {
+  after = fixes.partition_point(logged => logged.record < profile.first_record)
+  beside = fixes[max(after - 1, 0)..min(after + 1, fixes.size)]
+  beside.min_by(logged => time_apart(logged.fix.time, profile.time))?.fix
+}
+
+fn time_apart(a: Moment, b: Moment) -> Duration {
+  if a < b { b - a } else { a - b }
+}
+
+fn sensor_marks(screened: [Reading]) -> List<Mark> {
+  var marks = List<Mark>()
+  if screened.any(reading => reading is :missing) { marks.push(:incomplete) }
+  if screened.any(reading => reading is :spike(_) | :stuck(_) | :out_of_range(_)) {
+    marks.push(:bad_sensors)
+  }
+
+  marks
+}
+
+fn logger_marks(log: [Record], profiles: [Profile], index: Size) -> List<Mark> {
+  profile = profiles[index]
+  previous = profiles.get(index - 1)
+  since_previous = log[(previous?.end_record else 0)..profile.first_record]
+
+  var marks = List<Mark>()
+  if since_previous.any(record => record is :restart) { marks.push(:restart) }
+  if previous is some(before) {
+    if profile.time <= before.time { marks.push(:clock) }
+
+    // When the whole chain freezes, no sensor is left to show that the others are stuck.
+    if profile.temperatures == before.temperatures { marks.push(:unchanged) }
+  }
+
+  marks
+}
+
+fn fix_marks(fix: Fix?, taken_at: Moment) -> List<Mark> {
+  found = fix else return [:no_position]
+  if time_apart(found.time, taken_at) > max_fix_age { [:old_position] } else { [] }
+}

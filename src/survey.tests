@@ -1,0 +1,42 @@
+const pair = Chain { sensors: 2, per_line: 1, spacing: 0.1 }
+
+fn hour(number: Int) -> Moment { Moment.epoch() + 1h * number }
+
+fn reading_at(at_hour: Int, upper: chain.Celsius) -> List<Record> {
+  [
+    :part(records.Part { time: hour(at_hour), first_sensor: 0, values: [upper] }),
+    :part(records.Part { time: hour(at_hour), first_sensor: 1, values: [-2.0] }),
+  ]
+}
+
+fn fix_at(at_hour: Int) -> List<Record> {
+  [:position(Fix { time: hour(at_hour), latitude: 85, longitude: 0 })]
+}
+
+fn rows_with(mark: Mark, log: [Record]) -> List<Bool> {
+  survey(log, pair, 6).map(row => row.marks.any(each => each == mark))
+}
+
+test "a profile gets the nearer in time of the fixes before and after it" {
+  log = reading_at(0, -5) + fix_at(1) + reading_at(2, -6) + reading_at(6, -7) + fix_at(7)
+  expect survey(log, pair, 6).map(row => row.fix?.time) == [hour(1), hour(1), hour(7)]
+}
+
+test "a position that's missing, or more than a day off, is marked" {
+  expect rows_with(:no_position, reading_at(0, -5)) == [true]
+  expect rows_with(:old_position, fix_at(0) + reading_at(24, -5) + reading_at(25, -6))
+    == [false, true]
+}
+
+test "a restart, a clock that went back and a repeated profile are marked" {
+  log = reading_at(5, -5) + [:restart] + reading_at(0, -6) + reading_at(1, -6)
+  expect rows_with(:restart, log) == [false, true, false]
+  expect rows_with(:clock, log) == [false, true, false]
+  expect rows_with(:unchanged, log) == [false, false, true]
+}
+
+test "missing and failed sensors are marked" {
+  log = reading_at(0, -5)[..1] + reading_at(1, 85)
+  expect rows_with(:incomplete, log) == [true, false]
+  expect rows_with(:bad_sensors, log) == [false, true]
+}
