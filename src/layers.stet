@@ -1,0 +1,102 @@
+// Decides which bends in a profile are the boundaries between air, snow, ice and water.
+//
+// Air and water are mixed, so they're flat. The same heat flows through the snow and the ice, and
+// snow conducts about a seventh as well, so it's much the steeper. Slopes are in °C per meter, and
+// are positive where it gets warmer downward.
+import ./chain
+import ./readings
+import ./segments { Point, Segment }
+
+// Depths in meters. These are only proposals, which src/boundaries.stet checks.
+pub data Proposal { surface: F64?, ice_top: F64?, ice_bottom: F64? }
+
+// The corner below the segment at `index`.
+data Bend { index: Size, depth: F64, upper: Segment, lower: Segment }
+
+// At a boundary, one side is at least this many times as steep as the other.
+const least_slope_ratio = 3.0
+
+const least_ice_slope = 2.0
+const least_snow_slope = 8.0
+
+// The air's sensors agree to within this many °C of their mean.
+const air_scatter = 0.6
+
+// Without a bend for the top of the ice, a thinner layer than this might be snow on warm ice.
+const deepest_snow = 0.6
+
+pub fn propose(points: [Point], spacing: F64) -> Proposal {
+  lines = segments.fit(points)
+  bends = find_bends(lines, spacing)
+
+  surface = bends.first_where(bend => is_surface(bend, points))
+  bottom = bends.last_where(bend => is_ice_bottom(bend))
+  first = surface.map(bend => bend.index + 1) else 0
+  end = bottom.map(bend => bend.index + 1) else lines.size
+  ice_top = bends.last_where(bend => {
+    first <= bend.index < end - 1 and is_ice_top(bend, lines[bend.index + 1..end])
+  })
+
+  if ice_top is some(top) {
+    return Proposal { surface: surface?.depth, ice_top: top.depth, ice_bottom: bottom?.depth }
+  }
+
+  ice_bottom = bottom?.depth
+  if ice_bottom is some(depth) and depth - (surface?.depth else lines[0].top) < deepest_snow {
+    return Proposal { surface: surface?.depth, ice_top: none, ice_bottom: none }
+  }
+
+  // One straight line from the air to the sea means one material, so there's no snow.
+  is_bare = surface is not none and bottom is not none and end - first == 1
+  Proposal {
+    surface: surface?.depth,
+    ice_top: if is_bare { surface?.depth } else { none },
+    ice_bottom,
+  }
+}
+
+// Two lines make a bend only if they cross about where one gives way to the other. Otherwise
+// there's a step between them, from a failed sensor or a layer that's too thin to see.
+fn find_bends(lines: [Segment], spacing: F64) -> List<Bend> {
+  var bends = List<Bend>()
+  for index in 0..lines.size - 1 {
+    upper = lines[index]
+    lower = lines[index + 1]
+    if upper.slope == lower.slope { continue }
+    depth = (lower.intercept - upper.intercept) / (upper.slope - lower.slope)
+    slack = spacing + 0.03
+    if upper.bottom - slack <= depth <= lower.top + slack {
+      bends.push(Bend { index, depth, upper, lower })
+    }
+  }
+
+  bends
+}
+
+fn is_steeper(steep: Segment, gentle: Segment, least_slope: F64) -> Bool {
+  steep.slope.abs() >= max(least_slope, least_slope_ratio * gentle.slope.abs())
+}
+
+fn is_surface(bend: Bend, points: [Point]) -> Bool {
+  air = points.filter(point => point.depth <= bend.upper.bottom)
+  mean = air.sum(point => point.temperature) / F64(air.size)
+  is_steeper(bend.lower, bend.upper, least_snow_slope)
+    and air.all(point => (point.temperature - mean).abs() <= air_scatter)
+}
+
+// The heat flows the same way on both sides, and nothing in the ice is nearly as steep as the snow.
+fn is_ice_top(bend: Bend, ice: [Segment]) -> Bool {
+  is_steeper(bend.upper, bend.lower, least_snow_slope)
+    and bend.upper.slope * bend.lower.slope > 0.0
+    and bend.lower.slope.abs() >= least_ice_slope
+    and ice.all(line => line.slope.abs() * 2.0 <= bend.upper.slope.abs())
+}
+
+fn is_ice_bottom(bend: Bend) -> Bool {
+  water = chain.Celsius.from_float(bend.lower.temperature_at(bend.depth), :half_even)
+  water is some(temperature)
+    and readings.is_seawater(temperature)
+    and bend.upper.slope > 0.0
+    and bend.lower.slope.abs() < least_ice_slope
+    and is_steeper(bend.upper, bend.lower, least_ice_slope)
+}

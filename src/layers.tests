@@ -1,0 +1,57 @@
+// Samples, every 2 cm down to 3 m, straight lines between these depths and temperatures.
+fn through(corners: [(F64, F64)]) -> List<Point> {
+  List.filled_by(151, at => {
+    depth = F64(at) * 0.02
+    var temperature = corners[0].1
+    for i in 1..corners.size {
+      share = (depth - corners[i - 1].0) / (corners[i].0 - corners[i - 1].0)
+      temperature += (corners[i].1 - corners[i - 1].1) * share.clamp(0.0, 1.0)
+    }
+
+    Point { depth, temperature }
+  })
+}
+
+// Shows the surface, the top of the ice and its bottom, with ? for those that weren't found.
+fn found(points: [Point]) -> Text {
+  proposal = propose(points, 0.02)
+  [proposal.surface, proposal.ice_top, proposal.ice_bottom]
+    .map(depth => depth.map(meters => meters.to_fixed(2)) else "?")
+    .join(" ")
+}
+
+const winter = [(0.41, -30.0), (0.63, -16.0), (2.15, -1.8)]
+
+test "a winter profile has three boundaries, which may fall between sensors" {
+  expect found(through(winter)) == "0.41 0.63 2.15"
+}
+
+test "a bend that weather made inside the snow or the ice isn't a boundary" {
+  expect found(through([(0.41, -10.0), (0.51, -19.0), (0.71, -12.0), (2.15, -1.8)]))
+    == "0.41 0.71 2.15"
+  expect found(through([(0.41, -35.0), (0.63, -15.0), (1.1, -8.0), (2.15, -1.8)]))
+    == "0.41 0.63 2.15"
+}
+
+test "one straight line from the air to the sea is bare ice" {
+  expect found(through([(0.41, -30.0), (2.15, -1.8)])) == "0.41 0.41 2.15"
+}
+
+test "snow on ice that's as warm as the sea isn't taken for thin ice" {
+  expect found(through([(0.41, -15.0), (0.71, -1.8)])) == "0.41 ? ?"
+}
+
+test "a chain that stops short of the air or the sea shows the other boundaries" {
+  expect found(through(winter)[23..]) == "? 0.63 2.15"
+  expect found(through(winter)[..90]) == "0.41 0.63 ?"
+  expect found(through(winter)[50..]) == "? ? 2.15"
+}
+
+test "sensors that failed at the end of the chain don't move the bottom" {
+  expect found(through(winter + [(2.6, -1.8), (2.62, 0.0)])) == "0.41 0.63 2.15"
+}
+
+test "a summer profile shows nothing" {
+  expect found(through([(0.6, 0.2), (2.15, -1.6)])) == "? ? ?"
+  expect found(through([(0.0, -1.8)])[..each(0, 1, 2, 151)]) == "? ? ?"
+}
