@@ -25,8 +25,14 @@ const air_scatter = 0.6
 // Without a bend for the top of the ice, a thinner layer than this might be snow on warm ice.
 const deepest_snow = 0.6
 
+// Slopes that are within this ratio of each other count as one.
+const straight_ratio = 1.25
+
+// How many meters of failed sensors a line may be drawn across.
+const widest_gap = 0.11
+
 pub fn propose(points: [Point], spacing: F64) -> Proposal {
-  lines = segments.fit(points)
+  lines = fit_around_gaps(points, spacing)
   bends = find_bends(lines, spacing)
 
   surface = bends.first_where(bend => is_surface(bend, points))
@@ -47,12 +53,29 @@ pub fn propose(points: [Point], spacing: F64) -> Proposal {
   }
 
   // One straight line from the air to the sea means one material, so there's no snow.
-  is_bare = surface is not none and bottom is not none and end - first == 1
+  is_bare = surface is not none and bottom is not none and is_straight(lines[first..end])
   Proposal {
     surface: surface?.depth,
     ice_top: if is_bare { surface?.depth } else { none },
     ice_bottom,
   }
+}
+
+// No line is drawn across a wide gap, since a boundary may be hidden in it.
+fn fit_around_gaps(points: [Point], spacing: F64) -> List<Segment> {
+  var lines = List<Segment>(), first = 0
+  for end in 1..=points.size {
+    if end == points.size or points[end].depth - points[end - 1].depth > widest_gap + spacing {
+      lines.append(segments.fit(points[first..end]))
+      first = end
+    }
+  }
+
+  lines
+}
+
+fn is_straight(lines: [Segment]) -> Bool {
+  lines.all(a => lines.all(b => a.slope <= straight_ratio * b.slope))
 }
 
 // Two lines make a bend only if they cross about where one gives way to the other. Otherwise

@@ -46,11 +46,28 @@ test "a restart on the end of a cut line still separates the parts" with scenari
 test "prints one row for each profile" with scenarios {
   input = "P,{noon},84.5,-0.25;\n{whole_log}R;\nT,2000-01-01T00:00:00Z,1,-20,85;\n"
   stdout = report.summary_header
-    + "1,{noon},84.5,-0.25,{noon},2,,,incomplete\n"
-    + "2,2000-01-01T00:00:00Z,84.5,-0.25,{noon},3,,2,incomplete bad_sensors restart clock old_position\n"
+    + "1,{noon},84.5,-0.25,{noon},,,,,,2,,,unclear incomplete\n"
+    + "2,2000-01-01T00:00:00Z,84.5,-0.25,{noon},,,,,,3,,2,uniform incomplete bad_sensors restart clock old_position\n"
   with_tool(() => {
     expect run_command(three, input: input) == CommandResult { stdout }
     expect run_command(three, input: "") == CommandResult { stdout: report.summary_header }
+  })
+}
+
+test "prints thicknesses in winter, and leaves them empty in summer" with scenarios {
+  input = """
+    P,{noon},84.5,10;
+    T,{noon},1,-30,-30,-30,-30,-23,-16,-9,-8,-7;
+    T,{noon},2,-6,-5,-4,-3,-2,-2,-2,-2;
+    T,2027-07-01T00:00:00Z,1,0.1,0.1,0.1,0,0,0,-0.1,-0.3,-0.5;
+    T,2027-07-01T00:00:00Z,2,-0.7,-0.9,-1.1,-1.3,-1.5,-1.5,-1.5,-1.5;
+    """
+  stdout = report.summary_header
+    + "1,{noon},84.5,10,{noon},0.300,0.600,1.300,0.300,0.700,,,,ok\n"
+    + "2,2027-07-01T00:00:00Z,84.5,10,{noon},,,,,,,,,uniform old_position\n"
+  with_tool(() => {
+    expect run_command("--sensors 17 --per-line 9 --spacing 0.1", input: input)
+      == CommandResult { stdout }
   })
 }
 

@@ -1,10 +1,11 @@
 // Writes the results as CSV. No cell holds text from the log, so none needs quoting.
 import time
-import ./chain { Chain }
+import ./chain { Chain, Meters }
 import ./readings { Reading }
 import ./survey { Row }
 
 pub const summary_header = "profile,time,latitude,longitude,position_time,"
+  + "surface_m,ice_top_m,ice_bottom_m,snow_m,ice_m,"
   + "missing_sensors,stuck_sensors,rejected_sensors,marks\n"
 
 pub const temperatures_header = "profile,time,sensor,depth_m,temperature_c,status\n"
@@ -17,6 +18,11 @@ pub fn summary_line(number: Int, row: Row) -> Text {
     row.fix.map(fix => fix.latitude.text().without_trailing_zeros()) else "",
     row.fix.map(fix => fix.longitude.text().without_trailing_zeros()) else "",
     row.fix.map(fix => time_cell(fix.time)) else "",
+    meters_cell(row.boundaries.surface),
+    meters_cell(row.boundaries.ice_top),
+    meters_cell(row.boundaries.ice_bottom),
+    meters_cell(row.boundaries.snow()),
+    meters_cell(row.boundaries.ice()),
     sensors_cell(row.readings, reading => reading is :missing),
     sensors_cell(row.readings, reading => reading is :stuck(_)),
     sensors_cell(row.readings, reading => reading is :spike(_) | :out_of_range(_)),
@@ -38,6 +44,8 @@ pub fn temperature_lines(number: Int, row: Row, chain: Chain) -> Text {
 
   lines
 }
+
+fn meters_cell(length: Meters?) -> Text { length.map(meters => meters.text()) else "" }
 
 fn time_cell(moment: Moment) -> Text { time.format(moment).replace(".000Z", "Z") }
 

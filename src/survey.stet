@@ -1,17 +1,38 @@
 // Puts together all that's known about each profile.
 import ./assembly { Profile }
-import ./chain { Chain }
+import ./boundaries { Boundaries }
+import ./chain { Celsius, Chain }
 import ./readings { Reading }
 import ./records { Fix, Record }
 import ./screening { Repeats }
 
 // README.md explains each of these, by the same name.
-pub type Mark = incomplete | bad_sensors | restart | clock | unchanged | no_position | old_position
+pub type Mark =
+  | uniform
+  | unclear
+  | bare_ice
+  | incomplete
+  | bad_sensors
+  | restart
+  | clock
+  | unchanged
+  | no_position
+  | old_position
 
-pub data Row { time: Moment, fix: Fix?, readings: List<Reading>, marks: List<Mark> }
+pub data Row {
+  time: Moment,
+  fix: Fix?,
+  readings: List<Reading>,
+  boundaries: Boundaries,
+  marks: List<Mark>,
+}
 
 // Ice drifts some kilometers in a day.
 const max_fix_age = 24h
+
+// A thickness that's unknown is put down to uniform temperatures if they span less than this. It
+// covers the melt season, with the air just above 0 °C and the sea just above -2 °C.
+const uniform_span: Celsius = 4
 
 pub fn survey(log: [Record], chain: Chain, min_repeats: Repeats) -> List<Row> {
   profiles = assembly.assemble(log, chain.sensors)
@@ -22,9 +43,12 @@ pub fn survey(log: [Record], chain: Chain, min_repeats: Repeats) -> List<Row> {
   for index, screened in take history {
     profile = profiles[index]
     fix = nearest_fix(fixes, profile)
-    marks =
-      sensor_marks(screened) + logger_marks(log, profiles, index) + fix_marks(fix, profile.time)
-    rows.push(Row { time: profile.time, fix, readings: screened, marks })
+    found = boundaries.locate(screened, chain)
+    marks = boundary_marks(found, screened)
+      + sensor_marks(screened)
+      + logger_marks(log, profiles, index)
+      + fix_marks(fix, profile.time)
+    rows.push(Row { time: profile.time, fix, readings: screened, boundaries: found, marks })
   }
 
   rows
@@ -51,6 +75,19 @@ fn nearest_fix(fixes: [LoggedFix], profile: Profile) -> Fix? {
 
 fn time_apart(a: Moment, b: Moment) -> Duration {
   if a < b { b - a } else { a - b }
+}
+
+fn boundary_marks(found: Boundaries, screened: [Reading]) -> List<Mark> {
+  if found.snow() is some(snow) and found.ice() is not none {
+    return if snow == 0 { [:bare_ice] } else { [] }
+  }
+
+  good = screened.filter_map(reading => reading.if_good())
+  if good.min() is some(low) and good.max() is some(high) and high < uniform_span + low {
+    return [:uniform]
+  }
+
+  [:unclear]
 }
 
 fn sensor_marks(screened: [Reading]) -> List<Mark> {

@@ -1,0 +1,134 @@
+// The boundaries that a profile really shows. src/layers.stet proposes them in floating point, and
+// this module keeps only those that the readings bear out, in exact arithmetic.
+import ./chain { Celsius, Chain, Meters }
+import ./layers
+import ./readings { Reading, Sample }
+import ./segments { Point }
+
+// Depths below the top sensor. Each is none if the profile doesn't show it.
+pub data Boundaries { surface: Meters?, ice_top: Meters?, ice_bottom: Meters? }
+
+// A boundary needs two good readings within `contrast_reach` of it that differ by this much.
+const least_contrast: Celsius = 0.5
+const contrast_reach: Meters = 0.3
+
+// It also needs a good sensor this close on each side, so that it's never placed in a missing line.
+const support_reach: Meters = 0.1
+
+// Both thicknesses are known just when their two boundaries are.
+pub fn Boundaries.snow(self) -> Meters? { (try @ice_top) - (try @surface) }
+
+pub fn Boundaries.ice(self) -> Meters? { (try @ice_bottom) - (try @ice_top) }
+
+pub fn locate(profile: [Reading], chain: Chain) -> Boundaries {
+  require profile.size == chain.sensors
+
+  claim if result.surface is some(depth) { is_evident(profile, chain, depth) }
+  claim if result.ice_top is some(depth) { is_evident(profile, chain, depth) }
+  claim if result.ice_bottom is some(depth) { is_evident(profile, chain, depth) }
+  claim if is_uniform(profile) { result.snow() is none and result.ice() is none }
+  claim if result.snow() is some(thickness) { thickness >= 0 }
+  claim if result.ice() is some(thickness) { thickness > 0 }
+
+  spacing = F64(chain.spacing.units) / 1000.0
+  points = readings.good_samples(profile).map(sample => Point {
+    depth: F64(sample.sensor) * spacing,
+    temperature: F64(sample.temperature.units) / 10_000.0,
+  })
+
+  proposal = layers.propose(points, spacing)
+  surface = confirm(proposal.surface, profile, chain)
+  ice_top = confirm(proposal.ice_top, profile, chain)
+  ice_bottom = confirm(proposal.ice_bottom, profile, chain)
+
+  // If two boundaries cross, nothing says which of them is wrong.
+  found = Boundaries { surface, ice_top, ice_bottom }
+  if (found.snow() is some(snow) and snow < 0) or (found.ice() is some(ice) and ice <= 0) {
+    return Boundaries { surface: none, ice_top: none, ice_bottom: none }
+  }
+
+  found
+}
+
+fn confirm(proposed: F64?, profile: [Reading], chain: Chain) -> Meters? {
+  require profile.size == chain.sensors
+  claim if result is some(depth) { is_evident(profile, chain, depth) }
+
+  depth = try Meters.from_float(try proposed, :half_even)
+
+  // On a coarse chain, each reach stretches to two sensors.
+  close = max(support_reach, Meters(chain.spacing) * 2)
+  near = max(contrast_reach, Meters(chain.spacing) * 2)
+  _above = try extremes(profile, chain, depth - close, depth)
+  _below = try extremes(profile, chain, depth, depth + close)
+  nearby = try extremes(profile, chain, depth - near, depth + near)
+  if nearby.warmest.temperature >= least_contrast + nearby.coldest.temperature {
+    depth
+  } else {
+    none
+  }
+}
+
+data Extremes { coldest: Sample, warmest: Sample }
+
+// Looks at the good sensors from one depth down to another, and returns none if there aren't any.
+fn extremes(profile: [Reading], chain: Chain, top: Meters, bottom: Meters) -> Extremes? {
+  require profile.size == chain.sensors
+  claim if result is some(found) {
+    is_between(found.coldest, profile, chain, top, bottom)
+      and is_between(found.warmest, profile, chain, top, bottom)
+  }
+
+  samples =
+    readings.good_samples(profile).filter(sample => top <= chain.depth_of(sample.sensor) <= bottom)
+  Extremes {
+    coldest: try samples.min_by(sample => sample.temperature),
+    warmest: try samples.max_by(sample => sample.temperature),
+  }
+}
+
+spec fn is_between(
+  sample: Sample,
+  profile: [Reading],
+  chain: Chain,
+  top: Meters,
+  bottom: Meters,
+) -> Bool {
+  sample.sensor < profile.size
+    and profile[sample.sensor] == :good(sample.temperature)
+    and top.units <= chain.spacing.units * sample.sensor <= bottom.units
+}
+
+// The specs spell out their own numbers, in millimeters and degrees, so that they check the code's.
+
+spec fn offset_mm(chain: Chain, sensor: Int, depth: Meters) -> Int {
+  chain.spacing.units * sensor - depth.units
+}
+
+spec fn differ(a: Reading, b: Reading) -> Bool {
+  a is :good(cold) and b is :good(warm) and warm - cold >= 0.5
+}
+
+spec fn is_uniform(profile: [Reading]) -> Bool {
+  every a in profile {
+    every b in profile { not differ(a, b) }
+  }
+}
+
+spec fn is_evident(profile: [Reading], chain: Chain, depth: Meters) -> Bool {
+  close = max(100, 2 * chain.spacing.units)
+  near = max(300, 2 * chain.spacing.units)
+  (any i in 0..profile.size {
+    profile[i] is :good(_) and -close <= offset_mm(chain, i, depth) <= 0
+  })
+    and (any i in 0..profile.size {
+      profile[i] is :good(_) and 0 <= offset_mm(chain, i, depth) <= close
+    })
+    and any i in 0..profile.size {
+      any j in 0..profile.size {
+        differ(profile[i], profile[j])
+          and offset_mm(chain, i, depth).abs() <= near
+          and offset_mm(chain, j, depth).abs() <= near
+      }
+    }
+}
