@@ -19,14 +19,24 @@ const least_slope_ratio = 3.0
 const least_ice_slope = 2.0
 const least_snow_slope = 8.0
 
+// The steep side has to span this many °C. Noise, or one sensor that's a little off, can make a
+// short line as steep as snow.
+const least_rise = 0.95
+
 // The air's sensors agree to within this many °C of their mean.
 const air_scatter = 0.6
 
 // Without a bend for the top of the ice, a thinner layer than this might be snow on warm ice.
 const deepest_snow = 0.6
 
-// Slopes that are within this ratio of each other count as one.
-const straight_ratio = 1.25
+// Neighboring slopes that are within this ratio of each other may be in one material.
+const smooth_ratio = 1.8
+
+// Weather curves the snow far more tightly than the ice, where a line runs for at least this long.
+const least_ice_line = 0.21
+
+// Fewer sensors than this, sloping down to the sea, may just be failed ones in the water.
+const least_bottom_sensors = 4
 
 // How many meters of failed sensors a line may be drawn across.
 const widest_gap = 0.11
@@ -48,12 +58,15 @@ pub fn propose(points: [Point], spacing: F64) -> Proposal {
   }
 
   ice_bottom = bottom?.depth
-  if ice_bottom is some(depth) and depth - (surface?.depth else lines[0].top) < deepest_snow {
+  if ice_bottom is some(depth) and depth - top_of_slope(lines, depth) < deepest_snow {
     return Proposal { surface: surface?.depth, ice_top: none, ice_bottom: none }
   }
 
-  // One straight line from the air to the sea means one material, so there's no snow.
-  is_bare = surface is not none and bottom is not none and is_straight(lines[first..end])
+  // A slope that changes only gently from the air to the sea means that there's no snow.
+  is_bare = surface is not none
+    and bottom is not none
+    and first < end
+    and is_one_material(lines[first..end])
   Proposal {
     surface: surface?.depth,
     ice_top: if is_bare { surface?.depth } else { none },
@@ -74,8 +87,20 @@ fn fit_around_gaps(points: [Point], spacing: F64) -> List<Segment> {
   lines
 }
 
-fn is_straight(lines: [Segment]) -> Bool {
-  lines.all(a => lines.all(b => a.slope <= straight_ratio * b.slope))
+// Where the temperature first changes in earnest, which is known even if the surface isn't.
+fn top_of_slope(lines: [Segment], bottom: F64) -> F64 {
+  lines.first_where(line => rise(line) >= least_rise)?.top else bottom
+}
+
+fn rise(line: Segment) -> F64 { line.slope.abs() * (line.bottom - line.top) }
+
+fn is_one_material(lines: [Segment]) -> Bool {
+  for i in 1..lines.size {
+    (upper, lower) = (lines[i - 1].slope, lines[i].slope)
+    if upper > smooth_ratio * lower or lower > smooth_ratio * upper { return false }
+  }
+
+  true
 }
 
 // Two lines make a bend only if they cross about where one gives way to the other. Otherwise
@@ -96,23 +121,31 @@ fn find_bends(lines: [Segment], spacing: F64) -> List<Bend> {
   bends
 }
 
-fn is_steeper(steep: Segment, gentle: Segment, least_slope: F64) -> Bool {
-  steep.slope.abs() >= max(least_slope, least_slope_ratio * gentle.slope.abs())
+type Side = upper | lower
+
+fn is_steeper(bend: Bend, side: Side, least_slope: F64) -> Bool {
+  (steep, gentle, length) = match side {
+    :upper => (bend.upper.slope.abs(), bend.lower.slope.abs(), bend.depth - bend.upper.top)
+    :lower => (bend.lower.slope.abs(), bend.upper.slope.abs(), bend.lower.bottom - bend.depth)
+  }
+
+  steep >= max(least_slope, least_slope_ratio * gentle) and steep * length >= least_rise
 }
 
 fn is_surface(bend: Bend, points: [Point]) -> Bool {
   air = points.filter(point => point.depth <= bend.upper.bottom)
   mean = air.sum(point => point.temperature) / F64(air.size)
-  is_steeper(bend.lower, bend.upper, least_snow_slope)
+  is_steeper(bend, :lower, least_snow_slope)
     and air.all(point => (point.temperature - mean).abs() <= air_scatter)
 }
 
 // The heat flows the same way on both sides, and nothing in the ice is nearly as steep as the snow.
 fn is_ice_top(bend: Bend, ice: [Segment]) -> Bool {
-  is_steeper(bend.upper, bend.lower, least_snow_slope)
+  is_steeper(bend, :upper, least_snow_slope)
     and bend.upper.slope * bend.lower.slope > 0.0
     and bend.lower.slope.abs() >= least_ice_slope
-    and ice.all(line => line.slope.abs() * 2.0 <= bend.upper.slope.abs())
+    and (ice.size == 1 or ice[1].top - bend.lower.top >= least_ice_line)
+    and ice.all(line => rise(line) < least_rise or line.slope.abs() * 2.0 <= bend.upper.slope.abs())
 }
 
 fn is_ice_bottom(bend: Bend) -> Bool {
@@ -120,6 +153,7 @@ fn is_ice_bottom(bend: Bend) -> Bool {
   water is some(temperature)
     and readings.is_seawater(temperature)
     and bend.upper.slope > 0.0
+    and bend.upper.count >= least_bottom_sensors
     and bend.lower.slope.abs() < least_ice_slope
-    and is_steeper(bend.upper, bend.lower, least_ice_slope)
+    and is_steeper(bend, :upper, least_ice_slope)
 }

@@ -51,6 +51,20 @@ test "sensors that failed at the end of the chain don't move the bottom" {
   expect found(through(winter + [(2.6, -1.8), (2.62, 0.0)])) == "0.41 0.63 2.15"
 }
 
+test "a sensor that's a little off, in the air, the ice or the sea, isn't a boundary" {
+  var points = through(winter)
+  points[each(8, 60, 100, 130)].temperature += each(-0.45, 0.45)
+  expect found(points) == "0.41 0.63 2.15"
+}
+
+test "bare ice may be curved" {
+  expect found(through([(0.41, -30.0), (0.91, -19.0), (2.15, -1.8)])) == "0.41 0.41 2.15"
+}
+
+test "snow on warm ice isn't taken for ice when the air is uneven either" {
+  expect found(through([(0.2, -13.0), (0.22, -15.0), (0.51, -15.0), (0.81, -1.8)])) == "? ? ?"
+}
+
 test "a summer profile shows nothing" {
   expect found(through([(0.6, 0.2), (2.15, -1.6)])) == "? ? ?"
   expect found(through([(0.0, -1.8)])[..each(0, 1, 2, 151)]) == "? ? ?"

@@ -11,6 +11,11 @@ pub type Repeats = Int where it >= 2
 // A sensor's neighbor has to move by this much to show that the sensor should have moved too.
 const telling_move: Celsius = 0.5
 
+// Snow can swing while the ice just under it stays put. So if the ice below a sensor moved by less
+// than `steady_move`, the neighbor above has to move by `snow_move`.
+const steady_move: Celsius = 0.25
+const snow_move: Celsius = 2
+
 // A held value is out of place if it's this far from its surroundings.
 const telling_step: Celsius = 1
 
@@ -76,15 +81,21 @@ fn is_stuck(hold: Hold, history: [List<Reading>], chain: Chain) -> Bool {
   // changing right beneath it.
   if readings.coldest_seawater <= hold.temperature <= warmest_melt {
     return below is some(spread)
-      and has_moved(spread)
+      and has_moved(below, telling_move)
       and spread.low + telling_step <= hold.temperature
   }
 
   above = nearest_change(hold, history, -1, hold.sensor)
-  [above, below].any(side => side is some(spread) and has_moved(spread))
+  is_on_steady_ice = below is some(spread)
+    and spread.high < readings.coldest_seawater
+    and not has_moved(below, steady_move)
+  has_moved(below, telling_move)
+    or has_moved(above, if is_on_steady_ice { snow_move } else { telling_move })
 }
 
-fn has_moved(spread: Spread) -> Bool { spread.high - spread.low >= telling_move }
+fn has_moved(side: Spread?, least: Celsius) -> Bool {
+  side is some(spread) and spread.high - spread.low >= least
+}
 
 // Finds the nearest sensor in a direction that changed at all during the hold, which looks past the
 // rest of a block that stuck together.

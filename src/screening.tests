@@ -75,6 +75,15 @@ test "five repeats aren't enough, and a sensor that recovers is trusted again" {
   }
 }
 
+test "the top of steady ice isn't stuck because the snow on it moved" {
+  history = screened((day, sensor, _) => {
+    if sensor == 5 { return true_temperature(0, 5) }
+    true_temperature(0, sensor) - Celsius.units(if sensor < 5 { day * 1000 } else { day % 2 * 625 })
+  })
+
+  expect history.all(row => with_status(row, "stuck").is_empty())
+}
+
 test "an erratic sensor in the sea doesn't condemn the steady ones" {
   erratic = each(15..20)
   history = screened((day, sensor, real) => {
