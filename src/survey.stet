@@ -1,10 +1,11 @@
 // Puts together all that's known about each profile.
 import ./assembly { Profile }
 import ./boundaries { Boundaries }
-import ./chain { Celsius, Chain }
+import ./chain { Celsius, Chain, Meters }
 import ./readings { Reading }
 import ./records { Fix, Record }
 import ./screening { Repeats }
+import ./tracking { Sighting, time_apart }
 
 // README.md explains each of these, by the same name.
 pub type Mark =
@@ -18,6 +19,9 @@ pub type Mark =
   | unchanged
   | no_position
   | old_position
+  | surface_jump
+  | ice_top_jump
+  | ice_bottom_jump
 
 pub data Row {
   time: Moment,
@@ -51,7 +55,18 @@ pub fn survey(log: [Record], chain: Chain, min_repeats: Repeats) -> List<Row> {
     rows.push(Row { time: profile.time, fix, readings: screened, boundaries: found, marks })
   }
 
+  mark_jumps(edit rows, :surface_jump, found => found.surface)
+  mark_jumps(edit rows, :ice_top_jump, found => found.ice_top)
+  mark_jumps(edit rows, :ice_bottom_jump, found => found.ice_bottom)
   rows
+}
+
+// A depth that jumped is marked and not changed, since ice does sometimes ridge or raft overnight.
+fn mark_jumps(edit rows: [Row], mark: Mark, depth_of: fn(Boundaries) -> Meters?) {
+  track = rows.map(row => Sighting { time: row.time, depth: depth_of(row.boundaries) })
+  for at, is_jump in tracking.find_jumps(track) {
+    if is_jump { rows[at].marks.push(mark) }
+  }
 }
 
 data LoggedFix { record: Size, fix: Fix }
@@ -71,10 +86,6 @@ fn nearest_fix(fixes: [LoggedFix], profile: Profile) -> Fix? {
   after = fixes.partition_point(logged => logged.record < profile.first_record)
   beside = fixes[max(after - 1, 0)..min(after + 1, fixes.size)]
   beside.min_by(logged => time_apart(logged.fix.time, profile.time))?.fix
-}
-
-fn time_apart(a: Moment, b: Moment) -> Duration {
-  if a < b { b - a } else { a - b }
 }
 
 fn boundary_marks(found: Boundaries, screened: [Reading]) -> List<Mark> {

@@ -40,3 +40,22 @@ test "missing and failed sensors are marked" {
   expect rows_with(:incomplete, log) == [true, false]
   expect rows_with(:bad_sensors, log) == [false, true]
 }
+
+// Air, snow and ice at 0.1 m spacing, with the sea from the sensor `bottom` on.
+fn winter_at(at_hour: Int, bottom: Int) -> Record {
+  values = List<chain.Celsius?>.filled_by(30, sensor => {
+    chain.Celsius.units(
+      -18_000 - 10_000 * (bottom - sensor).clamp(0, bottom - 6) - 70_000 * (6 - sensor).clamp(0, 3)
+    )
+  })
+
+  :part(records.Part { time: hour(at_hour), first_sensor: 0, values })
+}
+
+test "a bottom that jumps is marked, and is still reported" {
+  log = [winter_at(0, 20), winter_at(6, 20), winter_at(12, 14), winter_at(18, 20)]
+  rows = survey(log, Chain { sensors: 30, per_line: 30, spacing: 0.1 }, 6)
+  expect rows.map(row => row.boundaries.ice()) == [1.4, 1.4, 0.8, 1.4]
+  expect rows.map(row => row.marks.any(mark => mark == :ice_bottom_jump))
+    == [false, false, true, false]
+}
