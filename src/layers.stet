@@ -38,6 +38,10 @@ const least_ice_line = 0.21
 // Fewer sensors than this, sloping down to the sea, may just be failed ones in the water.
 const least_bottom_sensors = 4
 
+// The first `tail_length` meters of the sea are at most `tail_chill` °C colder than what's below.
+const tail_length = 0.25
+const tail_chill = 0.07
+
 // How many meters of failed sensors a line may be drawn across.
 const widest_gap = 0.11
 
@@ -46,7 +50,7 @@ pub fn propose(points: [Point], spacing: F64) -> Proposal {
   bends = find_bends(lines, spacing)
 
   surface = bends.first_where(bend => is_surface(bend, points))
-  bottom = bends.last_where(bend => is_ice_bottom(bend))
+  bottom = bends.last_where(bend => is_ice_bottom(bend, points))
   first = surface.map(bend => bend.index + 1) else 0
   end = bottom.map(bend => bend.index + 1) else lines.size
   ice_top = bends.last_where(bend => {
@@ -134,7 +138,7 @@ fn is_steeper(bend: Bend, side: Side, least_slope: F64) -> Bool {
 
 fn is_surface(bend: Bend, points: [Point]) -> Bool {
   air = points.filter(point => point.depth <= bend.upper.bottom)
-  mean = air.sum(point => point.temperature) / F64(air.size)
+  mean = mean_temperature(air)
   is_steeper(bend, :lower, least_snow_slope)
     and air.all(point => (point.temperature - mean).abs() <= air_scatter)
 }
@@ -148,12 +152,32 @@ fn is_ice_top(bend: Bend, ice: [Segment]) -> Bool {
     and ice.all(line => rise(line) < least_rise or line.slope.abs() * 2.0 <= bend.upper.slope.abs())
 }
 
-fn is_ice_bottom(bend: Bend) -> Bool {
-  water = chain.Celsius.from_float(bend.lower.temperature_at(bend.depth), :half_even)
-  water is some(temperature)
-    and readings.is_seawater(temperature)
+fn is_ice_bottom(bend: Bend, points: [Point]) -> Bool {
+  is_seawater(bend.lower.temperature_at(bend.depth))
+    and bend.lower.slope.abs() < least_ice_slope
     and bend.upper.slope > 0.0
     and bend.upper.count >= least_bottom_sensors
-    and bend.lower.slope.abs() < least_ice_slope
     and is_steeper(bend, :upper, least_ice_slope)
+    and not has_cold_tail(points, bend.depth)
+}
+
+// In autumn, the cold works its way down through ice that's as warm as the sea, and its front looks
+// like the bottom. But it trails off gradually, where the sea is level right up to the ice.
+fn has_cold_tail(points: [Point], depth: F64) -> Bool {
+  just_below = mean_seawater(points, depth, depth + tail_length) else return false
+  deeper = mean_seawater(points, depth + tail_length, depth + 4.0 * tail_length) else return false
+  deeper - just_below > tail_chill
+}
+
+fn mean_seawater(points: [Point], top: F64, bottom: F64) -> F64? {
+  water = points.filter(point => top < point.depth <= bottom and is_seawater(point.temperature))
+  if water.is_empty() { none } else { mean_temperature(water) }
+}
+
+fn mean_temperature(points: [Point]) -> F64 {
+  points.sum(point => point.temperature) / F64(points.size)
+}
+
+fn is_seawater(temperature: F64) -> Bool {
+  chain.Celsius.from_float(temperature, :half_even) is some(exact) and readings.is_seawater(exact)
 }

@@ -65,6 +65,10 @@ test "snow on warm ice isn't taken for ice when the air is uneven either" {
   expect found(through([(0.2, -13.0), (0.22, -15.0), (0.51, -15.0), (0.81, -1.8)])) == "? ? ?"
 }
 
+test "the front of autumn's cold, on its way down through warm ice, isn't the bottom" {
+  expect found(through([(0.41, -12.0), (0.63, -4.0), (1.2, -2.0), (1.9, -1.8)])) == "0.41 0.63 ?"
+}
+
 test "a summer profile shows nothing" {
   expect found(through([(0.6, 0.2), (2.15, -1.6)])) == "? ? ?"
   expect found(through([(0.0, -1.8)])[..each(0, 1, 2, 151)]) == "? ? ?"
