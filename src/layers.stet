@@ -70,7 +70,7 @@ pub fn propose(points: [Point], spacing: F64) -> Proposal {
   is_bare = surface is not none
     and bottom is not none
     and first < end
-    and is_one_material(lines[first..end])
+    and is_one_material(lines[first..end], spacing)
   Proposal {
     surface: surface?.depth,
     ice_top: if is_bare { surface?.depth } else { none },
@@ -82,7 +82,7 @@ pub fn propose(points: [Point], spacing: F64) -> Proposal {
 fn fit_around_gaps(points: [Point], spacing: F64) -> List<Segment> {
   var lines = List<Segment>(), first = 0
   for end in 1..=points.size {
-    if end == points.size or points[end].depth - points[end - 1].depth > widest_gap + spacing {
+    if end == points.size or is_wide_gap(points[end - 1].depth, points[end].depth, spacing) {
       lines.append(segments.fit(points[first..end]))
       first = end
     }
@@ -91,6 +91,8 @@ fn fit_around_gaps(points: [Point], spacing: F64) -> List<Segment> {
   lines
 }
 
+fn is_wide_gap(top: F64, bottom: F64, spacing: F64) -> Bool { bottom - top > widest_gap + spacing }
+
 // Where the temperature first changes in earnest, which is known even if the surface isn't.
 fn top_of_slope(lines: [Segment], bottom: F64) -> F64 {
   lines.first_where(line => rise(line) >= least_rise)?.top else bottom
@@ -98,10 +100,15 @@ fn top_of_slope(lines: [Segment], bottom: F64) -> F64 {
 
 fn rise(line: Segment) -> F64 { line.slope.abs() * (line.bottom - line.top) }
 
-fn is_one_material(lines: [Segment]) -> Bool {
+fn is_one_material(lines: [Segment], spacing: F64) -> Bool {
   for i in 1..lines.size {
-    (upper, lower) = (lines[i - 1].slope, lines[i].slope)
-    if upper > smooth_ratio * lower or lower > smooth_ratio * upper { return false }
+    (upper, lower) = (lines[i - 1], lines[i])
+    if upper.slope > smooth_ratio * lower.slope or lower.slope > smooth_ratio * upper.slope {
+      return false
+    }
+
+    may_be_snow = upper.bottom - lines[0].top < deepest_snow
+    if may_be_snow and is_wide_gap(upper.bottom, lower.top, spacing) { return false }
   }
 
   true
@@ -143,11 +150,12 @@ fn is_surface(bend: Bend, points: [Point]) -> Bool {
     and air.all(point => (point.temperature - mean).abs() <= air_scatter)
 }
 
-// The heat flows the same way on both sides, and nothing in the ice is nearly as steep as the snow.
+// Heat has to be flowing up on both sides, since a thaw soaking down into the snow makes a bend
+// that looks the same. Nothing in the ice is nearly as steep as the snow.
 fn is_ice_top(bend: Bend, ice: [Segment]) -> Bool {
   is_steeper(bend, :upper, least_snow_slope)
-    and bend.upper.slope * bend.lower.slope > 0.0
-    and bend.lower.slope.abs() >= least_ice_slope
+    and bend.upper.slope > 0.0
+    and bend.lower.slope >= least_ice_slope
     and (ice.size == 1 or ice[1].top - bend.lower.top >= least_ice_line)
     and ice.all(line => rise(line) < least_rise or line.slope.abs() * 2.0 <= bend.upper.slope.abs())
 }

@@ -69,6 +69,16 @@ test "the front of autumn's cold, on its way down through warm ice, isn't the bo
   expect found(through([(0.41, -12.0), (0.63, -4.0), (1.2, -2.0), (1.9, -1.8)])) == "0.41 0.63 ?"
 }
 
+test "a thaw that's soaking down into the snow isn't the top of the ice" {
+  expect found(through([(0.41, 0.0), (0.55, -3.5), (0.85, -4.5), (2.15, -4.5)])) == "0.41 ? ?"
+}
+
+test "ice isn't called bare if a missing line could hide its top" {
+  bare = through([(0.41, -30.0), (2.15, -1.8)])
+  expect found(bare.filter(point => not (0.6 < point.depth < 0.9))) == "0.41 ? 2.15"
+  expect found(bare.filter(point => not (1.3 < point.depth < 1.6))) == "0.41 0.41 2.15"
+}
+
 test "a summer profile shows nothing" {
   expect found(through([(0.6, 0.2), (2.15, -1.6)])) == "? ? ?"
   expect found(through([(0.0, -1.8)])[..each(0, 1, 2, 151)]) == "? ? ?"
