@@ -14,6 +14,7 @@ pub type Record = part(Part) | position(Fix) | restart
 pub table Damage  | message: Str {
   unknown_kind    | "not a T, P or R record"
   cut_short       | "no ; at the end"
+  run_together    | "more than one record on the line"
   field_count     | "wrong number of fields"
   bad_time        | "the time isn't like 2026-11-03T06:00:00Z"
   bad_part_number | "the chain has no such part (see --sensors and --per-line)"
@@ -63,6 +64,7 @@ fn read_record(chain: Chain, raw_line: [u8]) -> Record? {
 
   // Without the mark at the end, a line that was cut inside its last number would look whole.
   body = line.strip_suffix(";") else fail Damage.cut_short
+  if body.has(';') { fail Damage.run_together }
   fields = body.split(',').map(field => field.trim())
   match fields {
     ["T", stamp, digits, ..] => {

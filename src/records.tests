@@ -37,6 +37,7 @@ test "a damaged line is refused whole" {
   expect read_line("P,{noon},{each("90.1,0", "80,181", "80,")};") fails :bad_position
   expect read_line(each("T;", "P,{noon},80;")) fails :field_count
   expect read_line("X,{noon};") fails :unknown_kind
+  expect read_line("R;{each("", "\r")}T,{noon},1,1,2;") fails :run_together
 }
 
 test "a line that's cut anywhere is refused" {
