@@ -1,0 +1,32 @@
+#!/usr/bin/env python3
+"""Runs the built program on a long deployment, and on the longest chain that it accepts."""
+import csv
+import os
+import subprocess
+from datetime import datetime, timedelta
+
+
+def check(sensors, spacing, hours):
+    """The air ends at 0.4 m, the snow at 0.6 m and the ice at 2 m, while the cold comes and goes."""
+    def temperature(depth, slope):
+        return -1.8 - slope * (min(max(2 - depth, 0), 1.4) + 7 * min(max(0.6 - depth, 0), 0.2))
+
+    cells = [[f"{temperature(sensor * spacing, slope):.4f}" for sensor in range(sensors)]
+             for slope in range(5, 15)]
+    with open("log", "w") as log:
+        for hour in range(hours):
+            stamp = f"{datetime(2026, 1, 1) + timedelta(hours=hour):%Y-%m-%dT%H:%M:%SZ}"
+            for first in range(0, sensors, 20):
+                values = ",".join(cells[hour % 10][first:first + 20])
+                log.write(f"T,{stamp},{first // 20 + 1},{values};\n")
+
+    chain = f"--sensors {sensors} --per-line 20 --spacing {spacing}".split()
+    done = subprocess.run([os.environ["PROGRAM"], *chain, "log"], capture_output=True, text=True,
+                          check=True)
+    found = [(row["snow_m"], row["ice_m"], row["marks"])
+             for row in csv.DictReader(done.stdout.splitlines())]
+    assert found == [("0.200", "1.400", "no_position")] * hours, set(found)
+
+
+check(sensors=240, spacing=0.02, hours=2 * 365 * 24)
+check(sensors=2000, spacing=0.002, hours=200)
