@@ -5,6 +5,9 @@
   have to be converted to it, or src/records.stet changed to read them.
 - **Are the thresholds right for real ice?** SPEC.md doesn't say what's "stuck" or "too uniform".
   The numbers were chosen from the physics, and no field data was at hand to try them on.
+- **Should a lost restart record be detectable?** The format has no boot counter or checksum. If a
+  restart's line vanishes without trace, and the next reading has the very same time and none of the
+  same parts, the two are joined. A digit that's changed to another isn't noticed in a part number.
 
 ## Rules that must always hold
 1. A missing or damaged line never shifts a reading to the wrong depth.
@@ -12,6 +15,35 @@
 3. No line that could be read is lost: it's in one profile, and each profile gets one row.
 4. When temperatures are too uniform to show a boundary, the thickness is left unknown. It's never
    carried over from an earlier profile.
-5. A failed sensor never places a boundary, and a sensor isn't called stuck just because the sea
+5. A sensor that's known to have failed never places a boundary, and a sensor isn't called stuck just because the sea
    keeps it at one temperature.
 6. The snow lies above the ice, and no thickness is negative.
+
+## Other rules
+**Lines**
+- A line with the wrong number of values, or with one that can't be read, is skipped whole.
+- A damaged line counts as a restart if it has an `R` in it, or doesn't begin with `T,` or `P,`.
+- A reading's parts may come in any order, but not mixed with another reading's. A part that's
+  repeated exactly is ignored, and one that contradicts its profile starts a new one.
+- Rows are in the log's order. Each gets the nearer in time of the positions before and after it.
+
+**Sensors**
+- A sensor that repeats its value is stuck if the nearest sensor that changed, above or below it,
+  moved by 0.5 °C meanwhile. If the ice beneath it was steady, the one above has to move by 2 °C.
+- From -2.5 to 0.5 °C, where freezing or melting can hold a sensor still, only colder ice changing
+  beneath it counts. So one that sticks at the sea's temperature is found only if it's frozen in.
+- A sensor in the sea is stuck if it holds a value that's 1 °C from the seawater above it.
+- A stuck sensor is marked from its first repeated value, and trusted again once it changes. So a
+  longer log can change earlier rows.
+- A spike is more than 0.5 °C from the median of itself and its neighbors, and in line with none of
+  them. Three or more wrong sensors side by side are only found if they're stuck or out of range.
+
+**Boundaries**
+- Seawater is from -2.5 to -1 °C. Under fresher or warmer water, the bottom is unknown.
+- Snow has to slope by 8 °C/m and ice by 2 °C/m, and the steep side of a bend has to span about 1 °C.
+- The top of the ice is only found while heat flows upward, and snow that holds fewer than two
+  sensors often leaves it unknown.
+- If no top of the ice is seen, a sloping layer under 0.6 m thick gives no bottom either, since it
+  could be snow on warm ice. So bare ice that's thinner than that is unknown.
+- Two depths agree if they're within 6 cm, plus 2 cm for each day between them. A depth is a jump if
+  at least three others disagree, and they outnumber the rest by more than two to one.

@@ -89,3 +89,18 @@ test "a reader that goes away ends the tool with 141" with scenarios {
     expect process.wait_for_exit(1m) == 141
   })
 }
+
+const example_log: [u8] = embed "../examples/buoy.log"
+const example_rows: [u8] = embed "../examples/buoy.csv"
+const example_chain = "--sensors 24 --per-line 8 --spacing 0.1"
+
+test "the README's example, whose stuck sensor repeats seven times" with scenarios {
+  input = example_log.utf8_lossy()
+  stdout = example_rows.utf8_lossy()
+  with_tool(() => {
+    expect run_command(example_chain, input: input) == CommandResult { stdout }
+    expect run_command("{example_chain} --stuck-after 7", input: input).stdout == stdout
+    expect not run_command("{example_chain} --stuck-after 8 --temperatures", input: input).stdout
+      .contains("stuck")
+  })
+}
