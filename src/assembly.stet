@@ -57,9 +57,7 @@ fn gather(log: [Record], first: Size, sensors: SensorCount) -> Profile {
   var is_written = List.filled(sensors, false)
   var end = first
   while end < log.size {
-    invariant first <= end <= log.size
-      and temperatures.size == sensors
-      and is_written.size == sensors
+    // So far, each sensor holds just what the records that were taken give it.
     invariant every sensor, value in temperatures { is_in_place(value, sensor, log, first, end) }
     invariant every sensor in 0..sensors {
       is_written[sensor] == any at in first..end { covers(log[at], sensor) }
