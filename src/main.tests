@@ -104,3 +104,47 @@ test "the README's example, whose stuck sensor repeats seven times" with scenari
       .contains("stuck")
   })
 }
+
+// Gives the example's chain one profile, and checks its row from `surface_m` on.
+fn expect_row(parts: [Text], cells: Str) {
+  var input = "P,{noon},85,10;\n"
+  for index, values in parts { input.add("T,{noon},{index + 1},{values};\n") }
+  stdout = report.summary_header + "1,{noon},85,10,{noon},{cells}\n"
+  with_tool(() => {
+    expect run_command(example_chain, input: input) == CommandResult { stdout }
+  })
+}
+
+// Air down to 0.4 m, over a line that runs from -25.8 °C at 0.5 m to the sea at 2 m.
+fn ice_under_air(air: Str) -> List<Text> {
+  [
+    "{air},{air},{air},{air},{air},-25.8,-24.2,-22.6",
+    "-21,-19.4,-17.8,-16.2,-14.6,-13,-11.4,-9.8",
+    "-8.2,-6.6,-5,-3.4,-1.8,-1.8,-1.8,-1.8",
+  ]
+}
+
+test "air over thin snow isn't counted as ice" with scenarios {
+  expect_row(ice_under_air("-29"), ",,2.000,,,,,,unclear")
+  expect_row(
+    [
+      "-17.8,-17.8,-17.8,-17.8,-15.8,-14.8,-13.8,-12.8",
+      "-11.8,-10.8,-9.8,-8.8,-7.8,-6.8,-5.8,-4.8",
+      "-3.8,-2.8,-1.8,-1.8,-1.8,-1.8,-1.8,-1.8",
+    ],
+    ",,1.800,,,,,,unclear",
+  )
+}
+
+test "a boundary at a sensor, or between the right two, is printed" with scenarios {
+  expect_row(ice_under_air("-27.4"), "0.400,0.400,2.000,0.000,1.600,,,,bare_ice")
+  expect_row(ice_under_air("-26.6"), "0.450,0.450,2.000,0.000,1.550,,,,bare_ice")
+  expect_row(
+    [
+      "-36.8,-36.8,-36.8,-36.8,-29.8,-22.8,-15.8,-14.8",
+      "-13.8,-12.8,-11.8,-10.8,-9.8,-8.8,-7.8,-6.8",
+      "-5.8,-4.8,-3.8,-2.8,-1.8,-1.8,-1.8,-1.8",
+    ],
+    "0.300,0.600,2.000,0.300,1.400,,,,ok",
+  )
+}
