@@ -1,3 +1,5 @@
+import random
+
 const hundred = Chain { sensors: 100, per_line: 10, spacing: 0.02 }
 
 // Air down to 0.3 m, snow down to 0.5 m and ice down to 1.7 m. `cold` is the ice's slope in °C/m.
@@ -47,4 +49,74 @@ test "a boundary in the middle of a missing line is unknown" {
 
 test "any readings can be searched" (profile: [Reading; 12], spacing: chain.Spacing) {
   _ = locate(profile, Chain { sensors: 12, per_line: 12, spacing })
+}
+
+// A steady winter profile, and where its snow really begins and ends.
+data Floe { chain: Chain, profile: List<Reading>, surface: Meters, ice_top: Meters }
+
+const spacings: List<chain.Spacing> = [0.01, 0.02, 0.05, 0.1, 0.2]
+
+// The snow is seven times as steep as the ice, and each sensor is off by up to `noise`.
+fn draw_floe(edit rng: random.Rng, spacing: chain.Spacing, snow_mm: Int, noise: Celsius) -> Floe {
+  surface_mm = rng.between(400, 800)
+  ice_top_mm = surface_mm + snow_mm
+  ice_mm = rng.between(900, 1500)
+  chill = Celsius.units(rng.between(100_000, 360_000))
+  sensors = (ice_top_mm + ice_mm + 600) / spacing.units
+  profile = List.filled_by(sensors, sensor => {
+    snow_below = (ice_top_mm - sensor * spacing.units).clamp(0, snow_mm)
+    ice_below = (ice_top_mm + ice_mm - sensor * spacing.units).clamp(0, ice_mm)
+    cooling = (chill * (7 * snow_below + ice_below)).div(7 * snow_mm + ice_mm, :half_even)
+    Reading.of(-1.8 - cooling + Celsius.units(rng.between(-noise.units, noise.units)))
+  })
+
+  Floe {
+    chain: Chain { sensors, per_line: sensors, spacing },
+    profile,
+    surface: Meters.units(surface_mm),
+    ice_top: Meters.units(ice_top_mm),
+  }
+}
+
+// The snow holds up to three sensors, and one sensor near it may have failed.
+fn draw_thin_snow(edit rng: random.Rng, spacing: chain.Spacing, noise: Celsius) -> Floe {
+  snow_mm = rng.below(3 * spacing.units)
+  var floe = draw_floe(edit rng, spacing, snow_mm, noise)
+  failed = floe.surface.units / spacing.units + rng.between(-2, 4)
+  if rng.chance(0.25) { floe.profile[failed] = :stuck(-40) }
+  floe
+}
+
+fn Floe.good_depths(self) -> List<Meters> {
+  readings.good_samples(@profile).map(sample => @chain.depth_of(sample.sensor))
+}
+
+// The noise in the readings, and how far on the wrong side of a boundary it may hide a sensor.
+const noise_and_leeway: List<(Celsius, Meters)> = [(0, 0.02), (0.05, 0.04)]
+
+test "no surface has a sensor that's in the air clearly below it" (seed: u64) {
+  var rng = random.new(seed)
+  for spacing in spacings {
+    for (noise, leeway) in noise_and_leeway {
+      floe = draw_thin_snow(edit rng, spacing, noise)
+      found = locate(floe.profile, floe.chain)
+      air = floe.good_depths().filter(depth => depth <= floe.surface)
+      if found.surface is some(surface) { expect air.all(depth => depth <= surface + leeway) }
+      if found.ice_top is some(top) { expect air.all(depth => depth <= top + leeway) }
+    }
+  }
+}
+
+// Refusing everything would pass the tests of thin snow.
+test "ordinary noise seldom empties a row with bare ice or deep snow" {
+  spacing = each(spacings)
+  is_bare = each(true, false)
+  var rng = random.new(1), known = 0
+  for _ in 0..100 {
+    snow_mm = if is_bare { 0 } else { 3 * spacing.units + rng.below(100) }
+    floe = draw_floe(edit rng, spacing, snow_mm, 0.1)
+    if locate(floe.profile, floe.chain).snow() is not none { known += 1 }
+  }
+
+  expect known >= 88  // On a coarse chain, the fit misses up to 10 that no sensor contradicts.
 }
