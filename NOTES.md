@@ -18,6 +18,8 @@
 5. A sensor that's known to have failed never places a boundary, and a sensor isn't called stuck just because the sea
    keeps it at one temperature.
 6. The snow lies above the ice, and no thickness is negative.
+7. No printed surface has a sensor that's plainly in the air below it. Such a depth is left empty,
+   and never moved. A depth that no sensor contradicts isn't emptied with it.
 
 ## Other rules
 **Lines**
@@ -45,5 +47,10 @@
   sensors often leaves it unknown.
 - If no top of the ice is seen, a sloping layer under 0.6 m thick gives no bottom either, since it
   could be snow on warm ice. So bare ice that's thinner than that is unknown.
+- A sensor is at a boundary, and contradicts nothing, if it's within 1 cm of it, or half a spacing if
+  that's less. So is one that doesn't match the layer across the boundary 0.15 °C better than its own,
+  unless it's more than 4 cm below the surface.
+- A sensor below the surface is in the air if it's within 0.3 °C of the air's mean, and every good
+  sensor above it is within 0.6 °C. That empties the surface, and on bare ice the top of the ice too.
 - Two depths agree if they're within 6 cm, plus 2 cm for each day between them. A depth is a jump if
   at least three others disagree, and they outnumber the rest by more than two to one.

@@ -42,9 +42,16 @@ pub fn locate(profile: [Reading], chain: Chain) -> Boundaries {
   ice_bottom = confirm(proposal.ice_bottom, profile, chain)
 
   // If two boundaries cross, nothing says which of them is wrong.
-  found = Boundaries { surface, ice_top, ice_bottom }
+  var found = Boundaries { surface, ice_top, ice_bottom }
   if (found.snow() is some(snow) and snow < 0) or (found.ice() is some(ice) and ice <= 0) {
     return Boundaries { surface: none, ice_top: none, ice_bottom: none }
+  }
+
+  // A depth with a sensor on its wrong side is dropped. That comes last, so that it can't hide a
+  // crossing.
+  if proposal.has_air_below_surface {
+    if ice_top == surface { found.ice_top = none }
+    found.surface = none
   }
 
   found

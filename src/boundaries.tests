@@ -120,3 +120,26 @@ test "ordinary noise seldom empties a row with bare ice or deep snow" {
 
   expect known >= 88  // On a coarse chain, the fit misses up to 10 that no sensor contradicts.
 }
+
+test "a surface that's dropped leaves the top of the ice under the snow, and the bottom" {
+  // With air this cold, the snow's line meets it a whole sensor too high.
+  var profile = column(10)
+  for sensor in 0..=15 { profile[sensor] = :good(-29.2) }
+  expect locate(profile, hundred) == Boundaries { ..truth, surface: none }
+}
+
+test "noise in the air doesn't hide that a sensor below the surface is in it" {
+  var profile = column(10)
+  for sensor in 0..=15 { profile[sensor] = :good(-29.2) }
+  profile[each(0..=15)] = :good(each(-29.4, -29.0))
+  expect locate(profile, hundred).surface is none
+}
+
+test "snow under warm air may pass through the air's temperature further down" {
+  var profile = column(10)
+  for sensor in 0..20 {
+    profile[sensor] = :good(-13.8 - Celsius.units(14_000) * max(sensor - 15, 0))
+  }
+
+  expect locate(profile, hundred) == truth
+}

@@ -8,7 +8,7 @@ import ./readings
 import ./segments { Point, Segment }
 
 // Depths in meters. These are only proposals, which src/boundaries.stet checks.
-pub data Proposal { surface: F64?, ice_top: F64?, ice_bottom: F64? }
+pub data Proposal { surface: F64?, ice_top: F64?, ice_bottom: F64?, has_air_below_surface: Bool }
 
 // The corner below the segment at `index`.
 data Bend { index: Size, depth: F64, upper: Segment, lower: Segment }
@@ -45,6 +45,18 @@ const tail_chill = 0.07
 // How many meters of failed sensors a line may be drawn across.
 const widest_gap = 0.11
 
+// A sensor reads a layer's temperature if it's within this many °C of it.
+const layer_noise = 0.3
+
+// A sensor is at a boundary, and belongs to both layers, if it's within `boundary_width` meters of
+// it, or if the layer across it isn't a better match than its own by `telling_margin` °C.
+const boundary_width = 0.01
+const telling_margin = 0.15
+
+// This many meters below the surface, even the gentlest snow would differ from the air by more than
+// `layer_noise`. So a sensor there isn't at the surface, however well the snow's line matches it.
+const surface_width = 0.04
+
 pub fn propose(points: [Point], spacing: F64) -> Proposal {
   lines = fit_around_gaps(points, spacing)
   bends = find_bends(lines, spacing)
@@ -57,13 +69,16 @@ pub fn propose(points: [Point], spacing: F64) -> Proposal {
     first <= bend.index < end - 1 and is_ice_top(bend, lines[bend.index + 1..end])
   })
 
-  if ice_top is some(top) {
-    return Proposal { surface: surface?.depth, ice_top: top.depth, ice_bottom: bottom?.depth }
+  var proposal = Proposal {
+    surface: surface?.depth,
+    ice_top: ice_top?.depth,
+    ice_bottom: bottom?.depth,
+    has_air_below_surface: surface is some(bend) and has_air_below(bend, points, spacing),
   }
 
-  ice_bottom = bottom?.depth
-  if ice_bottom is some(depth) and depth - top_of_slope(lines, depth) < deepest_snow {
-    return Proposal { surface: surface?.depth, ice_top: none, ice_bottom: none }
+  if ice_top is not none { return proposal }
+  if proposal.ice_bottom is some(depth) and depth - top_of_slope(lines, depth) < deepest_snow {
+    return Proposal { ..proposal, ice_bottom: none }
   }
 
   // A slope that changes only gently from the air to the sea means that there's no snow.
@@ -71,11 +86,8 @@ pub fn propose(points: [Point], spacing: F64) -> Proposal {
     and bottom is not none
     and first < end
     and is_one_material(lines[first..end], spacing)
-  Proposal {
-    surface: surface?.depth,
-    ice_top: if is_bare { surface?.depth } else { none },
-    ice_bottom,
-  }
+  if is_bare { proposal.ice_top = surface?.depth }
+  proposal
 }
 
 // No line is drawn across a wide gap, since a boundary may be hidden in it.
@@ -144,10 +156,41 @@ fn is_steeper(bend: Bend, side: Side, least_slope: F64) -> Bool {
 }
 
 fn is_surface(bend: Bend, points: [Point]) -> Bool {
-  air = points.filter(point => point.depth <= bend.upper.bottom)
+  air = air_above(bend, points)
   mean = mean_temperature(air)
   is_steeper(bend, :lower, least_snow_slope)
     and air.all(point => (point.temperature - mean).abs() <= air_scatter)
+}
+
+fn air_above(surface: Bend, points: [Point]) -> List<Point> {
+  points.filter(point => point.depth <= surface.upper.bottom)
+}
+
+// Snow that's too thin for a line of its own leaves a step, so the line beneath it meets the air's
+// too high up.
+fn has_air_below(surface: Bend, points: [Point], spacing: F64) -> Bool {
+  air = mean_temperature(air_above(surface, points))
+  for point in points {
+    off_air = (point.temperature - air).abs()
+    if off_air > air_scatter { break }
+
+    below = point.depth - surface.depth
+    is_clear = below > surface_width
+      or (is_past_boundary(below, spacing)
+        and off_line(point, surface.lower) > off_air + telling_margin)
+    if off_air <= layer_noise and is_clear { return true }
+  }
+
+  false
+}
+
+// On a fine chain the boundary narrows, so that it never holds two sensors.
+fn is_past_boundary(distance: F64, spacing: F64) -> Bool {
+  distance > min(boundary_width, spacing / 2.0)
+}
+
+fn off_line(point: Point, line: Segment) -> F64 {
+  (point.temperature - line.temperature_at(point.depth)).abs()
 }
 
 // Heat has to be flowing up on both sides, since a thaw soaking down into the snow makes a bend
