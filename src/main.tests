@@ -148,3 +148,18 @@ test "a boundary at a sensor, or between the right two, is printed" with scenari
     "0.300,0.600,2.000,0.300,1.400,,,,ok",
   )
 }
+
+test "ice under thin snow isn't counted as snow" with scenarios {
+  expect_row(
+    [
+      "-30,-30,-30,-30,-30,-25.8,-18.6,-17.4",
+      "-16.2,-15,-13.8,-12.6,-11.4,-10.2,-9,-7.8",
+      "-6.6,-5.4,-4.2,-3,-1.8,-1.8,-1.8,-1.8",
+    ],
+    "0.400,,2.000,,,,,,unclear",
+  )
+}
+
+test "bare ice that's colder than the air isn't counted as air" with scenarios {
+  expect_row(ice_under_air("-24.6"), "0.575,,2.000,,,,,,unclear")
+}
