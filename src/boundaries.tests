@@ -107,6 +107,33 @@ test "no surface has a sensor that's in the air clearly below it" (seed: u64) {
   }
 }
 
+fn expect_no_ice_above_top(floe: Floe, leeway: Meters) {
+  top = locate(floe.profile, floe.chain).ice_top else return
+  expect floe.good_depths().all(depth => depth < floe.ice_top or depth >= top - leeway)
+}
+
+test "no top of the ice has a sensor that's in the ice clearly above it" (seed: u64) {
+  var rng = random.new(seed)
+  for spacing in spacings {
+    for (noise, leeway) in noise_and_leeway {
+      for _ in 0..5 {
+        expect_no_ice_above_top(draw_thin_snow(edit rng, spacing, noise), leeway)
+      }
+    }
+  }
+}
+
+test "nor does the top of bare ice, when the air has just turned warmer" (seed: u64) {
+  var rng = random.new(seed)
+  for spacing in spacings {
+    var floe = draw_floe(edit rng, spacing, 0, 0)
+    air = floe.profile[0].value() else panic("the top sensor has a value")
+    warmer = Reading.of(air + Celsius.units(rng.below(30_000)))
+    for sensor in 0..floe.ice_top.units.ceil_div(spacing.units) { floe.profile[sensor] = warmer }
+    expect_no_ice_above_top(floe, 0.05)
+  }
+}
+
 // Refusing everything would pass the tests of thin snow.
 test "ordinary noise seldom empties a row with bare ice or deep snow" {
   spacing = each(spacings)
