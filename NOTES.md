@@ -18,8 +18,9 @@
 5. A sensor that's known to have failed never places a boundary, and a sensor isn't called stuck just because the sea
    keeps it at one temperature.
 6. The snow lies above the ice, and no thickness is negative.
-7. No printed surface has a sensor that's plainly in the air below it. Such a depth is left empty,
-   and never moved. A depth that no sensor contradicts isn't emptied with it.
+7. No printed surface has a sensor that's plainly in the air below it, and no printed top of the ice
+   has one that's plainly in the ice above it. Such a depth is left empty, and never moved. A depth
+   that no sensor contradicts isn't emptied with it.
 
 ## Other rules
 **Lines**
@@ -52,5 +53,8 @@
   unless it's more than 4 cm below the surface.
 - A sensor below the surface is in the air if it's within 0.3 °C of the air's mean, and every good
   sensor above it is within 0.6 °C. That empties the surface, and on bare ice the top of the ice too.
+- A sensor above the top of the ice is in the ice if it's within 0.3 °C of the ice's line, and every
+  good sensor from there down to the boundary is within 0.6 °C. On bare ice, it also has to be more
+  than 0.3 °C from the air's mean. That empties the top of the ice, and leaves the surface.
 - Two depths agree if they're within 6 cm, plus 2 cm for each day between them. A depth is a jump if
   at least three others disagree, and they outnumber the rest by more than two to one.

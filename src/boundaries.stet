@@ -54,6 +54,7 @@ pub fn locate(profile: [Reading], chain: Chain) -> Boundaries {
     found.surface = none
   }
 
+  if proposal.has_ice_above_top { found.ice_top = none }
   found
 }
 

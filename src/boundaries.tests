@@ -170,3 +170,13 @@ test "snow under warm air may pass through the air's temperature further down" {
 
   expect locate(profile, hundred) == truth
 }
+
+test "air isn't ice just because the ice's line, drawn far up, crosses its temperature" {
+  // The snow puts the air at -16.2 °C, which the ice's line reaches at 0.26 m.
+  var profile = column(10)
+  for sensor in 0..25 {
+    profile[sensor] = :good(-13.8 - Celsius.units(8000) * min(25 - sensor, 3))
+  }
+
+  expect locate(profile, hundred) == Boundaries { ..truth, surface: 0.44 }
+}

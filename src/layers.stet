@@ -8,7 +8,13 @@ import ./readings
 import ./segments { Point, Segment }
 
 // Depths in meters. These are only proposals, which src/boundaries.stet checks.
-pub data Proposal { surface: F64?, ice_top: F64?, ice_bottom: F64?, has_air_below_surface: Bool }
+pub data Proposal {
+  surface: F64?,
+  ice_top: F64?,
+  ice_bottom: F64?,
+  has_air_below_surface: Bool,
+  has_ice_above_top: Bool,
+}
 
 // The corner below the segment at `index`.
 data Bend { index: Size, depth: F64, upper: Segment, lower: Segment }
@@ -48,6 +54,9 @@ const widest_gap = 0.11
 // A sensor reads a layer's temperature if it's within this many °C of it.
 const layer_noise = 0.3
 
+// A sensor that's more than this many °C off the ice's line shows that the ice has ended.
+const ice_scatter = 0.6
+
 // A sensor is at a boundary, and belongs to both layers, if it's within `boundary_width` meters of
 // it, or if the layer across it isn't a better match than its own by `telling_margin` °C.
 const boundary_width = 0.01
@@ -74,6 +83,7 @@ pub fn propose(points: [Point], spacing: F64) -> Proposal {
     ice_top: ice_top?.depth,
     ice_bottom: bottom?.depth,
     has_air_below_surface: surface is some(bend) and has_air_below(bend, points, spacing),
+    has_ice_above_top: ice_top is some(top) and has_ice_in_snow(top, points, spacing),
   }
 
   if ice_top is not none { return proposal }
@@ -82,11 +92,14 @@ pub fn propose(points: [Point], spacing: F64) -> Proposal {
   }
 
   // A slope that changes only gently from the air to the sea means that there's no snow.
-  is_bare = surface is not none
-    and bottom is not none
-    and first < end
-    and is_one_material(lines[first..end], spacing)
-  if is_bare { proposal.ice_top = surface?.depth }
+  if surface is some(top)
+      and bottom is not none
+      and first < end
+      and is_one_material(lines[first..end], spacing) {
+    proposal.ice_top = top.depth
+    proposal.has_ice_above_top = has_ice_in_air(top, points, spacing)
+  }
+
   proposal
 }
 
@@ -182,6 +195,35 @@ fn has_air_below(surface: Bend, points: [Point], spacing: F64) -> Bool {
   }
 
   false
+}
+
+// A line through a sensor or two of snow is too gentle, so it meets the ice's too low down.
+fn has_ice_in_snow(top: Bend, points: [Point], spacing: F64) -> Bool {
+  on_ice_line_above(top, points, spacing).any(point => {
+    off_line(point, top.upper) > off_line(point, top.lower) + telling_margin
+  })
+}
+
+// The line of bare ice that's colder than the air meets the air's too low down as well.
+fn has_ice_in_air(top: Bend, points: [Point], spacing: F64) -> Bool {
+  air = mean_temperature(air_above(top, points))
+  on_ice_line_above(top, points, spacing).any(point => {
+    (point.temperature - air).abs() > max(layer_noise, off_line(point, top.lower) + telling_margin)
+  })
+}
+
+// It stops where the profile leaves the ice's line, which may cross it again by chance further up.
+fn on_ice_line_above(top: Bend, points: [Point], spacing: F64) -> List<Point> {
+  var found = List<Point>()
+  for point in reverse points {
+    if not is_past_boundary(top.depth - point.depth, spacing) { continue }
+
+    off_ice = off_line(point, top.lower)
+    if off_ice > ice_scatter { break }
+    if off_ice <= layer_noise { found.push(point) }
+  }
+
+  found
 }
 
 // On a fine chain the boundary narrows, so that it never holds two sensors.
