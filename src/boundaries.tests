@@ -180,3 +180,26 @@ test "air isn't ice just because the ice's line, drawn far up, crosses its tempe
 
   expect locate(profile, hundred) == Boundaries { ..truth, surface: 0.44 }
 }
+
+test "the bottom of the ice isn't taken for its top" {
+  values: List<Celsius?> = [
+    -35.43,
+    -35.43,
+    -35.41,
+    -35.4,
+    -21.8,
+    -17.12,
+    -12.5,
+    none,
+    -3.08,
+    -1.84,
+    -1.81,
+  ]
+  found = locate(values.map(value => Reading.of(value)), Chain {
+    sensors: 11,
+    per_line: 11,
+    spacing: 0.2,
+  })
+
+  expect found.ice_top is none
+}
