@@ -134,6 +134,14 @@ test "nor does the top of bare ice, when the air has just turned warmer" (seed: 
   }
 }
 
+test "noise on a coarse chain never turns most of the ice into snow" (seed: u64) {
+  var rng = random.new(seed)
+  for _ in 0..50 {
+    floe = draw_thin_snow(edit rng, if rng.chance(0.5) { 0.1 } else { 0.2 }, 0.15)
+    expect_no_ice_above_top(floe, 0.5)
+  }
+}
+
 // Refusing everything would pass the tests of thin snow.
 test "ordinary noise seldom empties a row with bare ice or deep snow" {
   spacing = each(spacings)
