@@ -56,5 +56,7 @@
 - A sensor above the top of the ice is in the ice if it's within 0.3 °C of the ice's line, and every
   good sensor from there down to the boundary is within 0.6 °C. On bare ice, it also has to be more
   than 0.3 °C from the air's mean. That empties the top of the ice, and leaves the surface.
+- The top of the ice is also emptied if either of the first two sensors on the ice's line reads
+  seawater, and it's 0.6 m or more below the last sensor before the slope. That bend is the bottom.
 - Two depths agree if they're within 6 cm, plus 2 cm for each day between them. A depth is a jump if
   at least three others disagree, and they outnumber the rest by more than two to one.

@@ -190,24 +190,18 @@ test "air isn't ice just because the ice's line, drawn far up, crosses its tempe
 }
 
 test "the bottom of the ice isn't taken for its top" {
-  values: List<Celsius?> = [
-    -35.43,
-    -35.43,
-    -35.41,
-    -35.4,
-    -21.8,
-    -17.12,
-    -12.5,
-    none,
-    -3.08,
-    -1.84,
-    -1.81,
+  profiles: List<List<Celsius?>> = [
+    [-35.43, -35.43, -35.41, -35.4, -21.8, -17.12, -12.5, none, -3.08, -1.84, -1.81],
+    [-20.1, -19.99, -20, -19.61, -12.69, -9.6, none, -3.92, -1.76, -1.89],
   ]
-  found = locate(values.map(value => Reading.of(value)), Chain {
-    sensors: 11,
-    per_line: 11,
-    spacing: 0.2,
-  })
+  profile = each(profiles).map(value => Reading.of(value))
+  coarse = Chain { sensors: profile.size, per_line: profile.size, spacing: 0.2 }
+  expect locate(profile, coarse).ice_top is none
+}
 
-  expect found.ice_top is none
+test "snow that's deeper than 0.6 m still has a top of the ice, on ice that's colder than the sea" {
+  var rng = random.new(1)
+  floe = draw_floe(edit rng, each(0.02, 0.1), 800, 0)
+  expect locate(floe.profile, floe.chain).ice_top is some(top)
+    and (top - floe.ice_top).abs() <= 0.01
 }

@@ -83,7 +83,8 @@ pub fn propose(points: [Point], spacing: F64) -> Proposal {
     ice_top: ice_top?.depth,
     ice_bottom: bottom?.depth,
     has_air_below_surface: surface is some(bend) and has_air_below(bend, points, spacing),
-    has_ice_above_top: ice_top is some(top) and has_ice_in_snow(top, points, spacing),
+    has_ice_above_top: ice_top is some(top)
+      and (has_ice_in_snow(top, points, spacing) or is_at_the_sea(top, lines, points)),
   }
 
   if ice_top is not none { return proposal }
@@ -210,6 +211,18 @@ fn has_ice_in_air(top: Bend, points: [Point], spacing: F64) -> Bool {
   on_ice_line_above(top, points, spacing).any(point => {
     (point.temperature - air).abs() > max(layer_noise, off_line(point, top.lower) + telling_margin)
   })
+}
+
+// A short line through the first sensors of the sea can slope enough to pass for ice. But then the
+// slope above it runs down to the sea, and if that's too thick to be snow, it's the ice's.
+fn is_at_the_sea(top: Bend, lines: [Segment], points: [Point]) -> Bool {
+  beneath = points.filter(point => point.depth >= top.lower.top)
+  if not beneath.first_items(2).any(point => is_seawater(point.temperature)) { return false }
+
+  // On a coarse chain, the slope may begin well above its first sensor.
+  first_on_slope = top_of_slope(lines, top.depth)
+  start = points.last_where(point => point.depth < first_on_slope)?.depth else first_on_slope
+  top.depth - start >= deepest_snow
 }
 
 // It stops where the profile leaves the ice's line, which may cross it again by chance further up.
