@@ -1,17 +1,14 @@
 # Notes
 
 ## Open questions
-- **Which logger?** SPEC.md names no log format, so README.md defines one. A real logger's lines
-  have to be converted to it, or src/records.stet changed to read them.
-- **Are the thresholds right for real ice?** SPEC.md doesn't say what's "stuck" or "too uniform".
-  The numbers were chosen from the physics, and no field data was at hand to try them on.
-- **Should a lost restart record be detectable?** The format has no boot counter or checksum. If a
-  restart's line vanishes without trace, and the next reading has the very same time and none of the
-  same parts, the two are joined. A digit that's changed to another isn't noticed in a part number.
+- **Can snow 0.6 m deep lie on ice that's almost as warm as the sea?** One profile can't tell that
+  from the bottom of the ice passing for its top, so the top is left empty in both cases. The rule is
+  under Boundaries.
 
 ## Rules that must always hold
 1. A missing or damaged line never shifts a reading to the wrong depth.
-2. Parts from either side of a restart are never joined, and nor are parts of different readings.
+2. Parts from either side of a restart record are never joined, and nor are parts of different
+   readings.
 3. No line that could be read is lost: it's in one profile, and each profile gets one row.
 4. When temperatures are too uniform to show a boundary, the thickness is left unknown. It's never
    carried over from an earlier profile.
@@ -44,8 +41,7 @@
 **Boundaries**
 - Seawater is from -2.5 to -1 °C. Under fresher or warmer water, the bottom is unknown.
 - Snow has to slope by 8 °C/m and ice by 2 °C/m, and the steep side of a bend has to span about 1 °C.
-- The top of the ice is only found while heat flows upward, and snow that holds fewer than two
-  sensors often leaves it unknown.
+- The top of the ice is only found while heat flows upward.
 - If no top of the ice is seen, a sloping layer under 0.6 m thick gives no bottom either, since it
   could be snow on warm ice. So bare ice that's thinner than that is unknown.
 - A sensor is at a boundary, and contradicts nothing, if it's within 1 cm of it, or half a spacing if
@@ -59,4 +55,5 @@
 - The top of the ice is also emptied if either of the first two sensors on the ice's line reads
   seawater, and it's 0.6 m or more below the last sensor before the slope. That bend is the bottom.
 - Two depths agree if they're within 6 cm, plus 2 cm for each day between them. A depth is a jump if
-  at least three others disagree, and they outnumber the rest by more than two to one.
+  at least three others disagree, and they outnumber the rest by more than two to one. An emptied
+  depth has no say.

@@ -36,6 +36,10 @@ prints every row. 2 means a wrong option or a file that can't be read, and 3 tha
 
 Times are RFC 3339. The closing `;` shows that a line wasn't cut short.
 
+The log has no boot counter or checksum, so a restart record that vanishes without trace isn't
+noticed. If the next reading has the very same time and none of the same parts, the two are joined.
+Nor is a digit noticed that's changed to another in a part number.
+
 ## The rows
 
 `surface_m`, `ice_top_m` and `ice_bottom_m` are depths below the top sensor, and `snow_m` and `ice_m`
@@ -46,7 +50,7 @@ from 1 at the top, as in `3 17..24`. A rejected sensor gave a spike, or a value 
 | Mark | Meaning |
 |-|-|
 | `uniform` | A thickness is unknown, and the good readings span less than 4 °C. |
-| `unclear` | A thickness is unknown for another reason, such as a missing line or a blurred bend. |
+| `unclear` | A thickness is unknown for another reason, such as a missing line, a blurred bend or a sensor on the wrong side of one. |
 | `bare_ice` | The slope shows no snow, so the surface is taken as the top of the ice. |
 | `incomplete` | Some sensors are missing. |
 | `bad_sensors` | Some are stuck or rejected, and were left out. |
@@ -58,7 +62,12 @@ from 1 at the top, as in `3 17..24`. A rejected sensor gave a spike, or a value 
 
 Each profile is fitted with straight segments, and a boundary is where the slope changes at least
 threefold: from flat air to steep snow, to gentler ice, to flat seawater. So thicknesses are mostly
-unknown in summer and autumn. NOTES.md has the finer rules.
+unknown in summer and autumn. The surface is left empty if a sensor clearly below it is still in the
+air, and the top of the ice if one clearly above it is already in the ice. NOTES.md has the finer
+rules.
+
+**Snow that holds fewer than two sensors** may be unknown, taken for bare ice, or placed only to the
+nearest sensor on each side. If it's taken for bare ice, the ice can be two spacings too thick.
 
 ## What's proved, and what isn't
 
@@ -77,9 +86,9 @@ unknown in summer and autumn. NOTES.md has the finer rules.
 
 **Only tested:** reading the text of a line, noticing a restart in a damaged line, that a reading's
 parts do get joined, finding failed sensors, finding the boundaries at all and in the right place,
-the marks and the CSV.
+emptying one that has a sensor on its wrong side, the marks and the CSV.
 
 It has been tried on simulated ice only. In five simulated years with noise, lost lines and failing
-sensors, the ice's thickness was known in 52% to 93% of winter profiles. Boundaries without a jump
-mark were typically within 2 cm of the truth, 95% were within 9 cm, and the worst was 27 cm off. Two
+sensors, the ice's thickness was known in 42% to 91% of winter profiles. Boundaries without a jump
+mark were typically within 2 cm of the truth, 95% were within 10 cm, and the worst was 27 cm off. Two
 years of hourly profiles from 240 sensors take a few seconds and about 160 MB.

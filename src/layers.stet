@@ -7,7 +7,8 @@ import ./chain
 import ./readings
 import ./segments { Point, Segment }
 
-// Depths in meters. These are only proposals, which src/boundaries.stet checks.
+// Depths in meters. These are only proposals, which src/boundaries.stet checks. It also drops a
+// depth that's flagged here as having a sensor on its wrong side.
 pub data Proposal {
   surface: F64?,
   ice_top: F64?,
