@@ -31,6 +31,13 @@ fn read_value(field: Str) -> Celsius? {
   value
 }
 
+spec fn is_readable(field: Str) -> Bool { field.is_empty() or Celsius.read(field) is not none }
+
+// An empty field is a sensor that didn't answer, and any other is the number that's written in it.
+spec fn is_value_of(value: Celsius?, field: Str) -> Bool {
+  if field.is_empty() { value is none } else { value is not none and value == Celsius.read(field) }
+}
+
 // A line with too few or too many values is refused whole, since nothing says which are displaced.
 fn read_part(chain: Chain, taken_at: Moment, number: Int, fields: [Str]) -> Part {
   // A line's place on the chain comes from its own number alone, and it fills that place exactly.
@@ -39,6 +46,18 @@ fn read_part(chain: Chain, taken_at: Moment, number: Int, fields: [Str]) -> Part
       and result.first_sensor + result.values.size == min(number * chain.per_line, chain.sensors)
       and result.values.size == fields.size
   }
+
+  // Each value is the one in its own field.
+  claim if succeeds {
+    result.time == taken_at and every at, field in fields { is_value_of(result.values[at], field) }
+  }
+
+  // A part is refused only if the chain has no place of that size for it, or a field is unreadable.
+  spec sensors_above = (number - 1) * chain.per_line
+  claim succeeds
+    == (0 <= sensors_above < chain.sensors
+      and fields.size == min(chain.per_line, chain.sensors - sensors_above)
+      and every field in fields { is_readable(field) })
 
   stretch = chain.stretch_of(number) else fail Damage.bad_part_number
   if fields.size != stretch.end - stretch.first { fail Damage.value_count }
