@@ -105,13 +105,41 @@ fn may_hide_restart(damaged_line: [u8]) -> Bool {
   line.has('R') or not (line.starts_with("T,") or line.starts_with("P,"))
 }
 
+spec fn is_blank_or_comment(line: [u8]) -> Bool { line.trim().size == 0 or line.trim()[0] == '#' }
+
+spec fn begins_as(line: [u8], kind: u8) -> Bool {
+  text = line.trim()
+  text.size >= 2 and text[0] == kind and text[1] == ','
+}
+
 // Adds a line's record to the log. A damaged line is left out, and the reason is returned.
 pub fn add_line(edit log: List<Record>, chain: Chain, line: [u8]) -> Damage? {
+  // A restart line becomes a restart record, however it's damaged, as long as its R is left. So
+  // does a damaged line that's lost the mark of its kind. Any other damaged line adds nothing.
+  claim if is_blank_or_comment(line) {
+    result is none and log == old log
+  } else if line.has('R') {
+    log == old log + [:restart]
+  } else if result is none {
+    read_record(chain, line) returns some(record) and log == old log + [record]
+  } else if begins_as(line, 'T') or begins_as(line, 'P') {
+    log == old log
+  } else {
+    log == old log + [:restart]
+  }
+
+  // A line is reported just when it can't be read.
+  claim (result is none) == (read_record(chain, line) succeeds)
+
   found = read_record(chain, line) catch damage {
     if may_hide_restart(line) { log.push(:restart) }
     return damage
   }
 
-  if found is some(record) { log.push(record) }
+  // No time or number has an R in it today. This keeps a restart from depending on that.
+  if found is some(record) {
+    log.push(if line.has('R') { :restart } else { record })
+  }
+
   none
 }

@@ -50,6 +50,30 @@ test "a restart is suspected wherever a damaged line could have held one" {
   expect not may_hide_restart(each("T,{noon},1,-2", "P,{noon},8"))
 }
 
+fn log_of(line: [u8]) -> List<Record> {
+  var log = List<Record>()
+  _ = add_line(edit log, five, line)
+  log
+}
+
+test "a restart that's cut anywhere, or lands anywhere in another line, is still a restart" {
+  restart = "R,{noon},watchdog;"
+  cut_line = each("T,{noon},1,-20.5,-19.25;", "P,{noon},84.5,10;")
+  for kept in 0..=cut_line.size {
+    for size in 1..=restart.size {
+      expect log_of(cut_line[..kept] + restart[..size]) == [:restart]
+    }
+  }
+}
+
+test "a restart that has lost its R is still one, unless it now looks like another kind of line" {
+  for byte in 0..256 {
+    is_disguised = byte is 'T' | 'P' | '#'
+    line = concat([[u8(byte)], ",{noon},watchdog;"])
+    expect log_of(line) == if is_disguised { [] } else { [:restart] }
+  }
+}
+
 test "no bytes make the reader panic" (position: u8, new_byte: u8) {
   var line = copy "T,{noon},1,-20.5,-19.25;".bytes
   line[Int(position) % line.size] = new_byte
