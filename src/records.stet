@@ -34,8 +34,9 @@ fn read_value(field: Str) -> Celsius? {
 spec fn is_readable(field: Str) -> Bool { field.is_empty() or Celsius.read(field) is not none }
 
 // An empty field is a sensor that didn't answer, and any other is the number that's written in it.
-spec fn is_value_of(value: Celsius?, field: Str) -> Bool {
-  if field.is_empty() { value is none } else { value is not none and value == Celsius.read(field) }
+spec fn is_value_of(value: Celsius?, field: [u8]) -> Bool {
+  if field.size == 0 { return value is none }
+  value is not none and field.utf8() is some(text) and value == Celsius.read(text)
 }
 
 // A line with too few or too many values is refused whole, since nothing says which are displaced.
@@ -74,8 +75,29 @@ fn read_fix(taken_at: Moment, north: Str, east: Str) -> Fix {
   Fix { time: taken_at, latitude, longitude }
 }
 
+// A line's fields lie between its commas, and end at its last character.
+spec fn fields_of(line: [u8]) -> List<[u8]> {
+  text = line.trim().utf8_lossy().bytes
+  text[..max(text.size - 1, 0)].parts(',').map(field => field.trim())
+}
+
+// The part has the line's time, the place that its number gives, and each field's value in turn.
+spec fn is_part_of(part: Part, fields: [[u8]], chain: Chain) -> Bool {
+  fields.size == 3 + part.values.size
+    and fields[0] == "T"
+    and time.parse(fields[1]) == part.time
+    and parsed_int(fields[2]) is some(number)
+    and part.first_sensor == (number - 1) * chain.per_line
+    and part.first_sensor + part.values.size == min(number * chain.per_line, chain.sensors)
+    and every at, value in part.values { is_value_of(value, fields[3 + at]) }
+}
+
 // Returns none for a blank line or a comment.
 fn read_record(chain: Chain, raw_line: [u8]) -> Record? {
+  claim if succeeds and result is some(:part(part)) {
+    raw_line.trim().utf8_lossy().ends_with(";") and is_part_of(part, fields_of(raw_line), chain)
+  }
+
   trimmed = raw_line.trim()
   if trimmed.is_empty() or trimmed.starts_with("#") { return none }
 
