@@ -46,11 +46,24 @@ spec fn is_faithful(profile: Profile, log: [Record], sensors: Int) -> Bool {
     }
 }
 
+// A profile only ends with the log, at a restart, or at a part that has another time or gives a
+// sensor another value. So the parts of one reading do get joined.
+spec fn is_whole(profile: Profile, log: [Record]) -> Bool {
+  next = log.get(profile.end_record) else return true
+  :part(part) = next else return next is :restart
+  part.time != profile.time or any sensor, value in profile.temperatures {
+    covers(next, sensor)
+      and value != part.values[sensor - part.first_sensor]
+      and any at in profile.first_record..profile.end_record { covers(log[at], sensor) }
+  }
+}
+
 // Starts a profile with the part at `first`, and adds to it for as long as the reading lasts.
 fn gather(log: [Record], first: Size, sensors: SensorCount) -> Profile {
   proved require first < log.size and log[first] is :part(_)
   proved require every record in log { fits_chain(record, sensors) }
   claim result.first_record == first and is_faithful(result, log, sensors)
+  claim is_whole(result, log)
 
   :part(opening) = log[first] else panic("a profile starts with a part")
   var temperatures = List<Celsius?>.filled(sensors, none)
@@ -109,6 +122,9 @@ fn contradicts(part: Part, temperatures: [Celsius?], is_written: [Bool]) -> Bool
 pub fn assemble(log: [Record], sensors: SensorCount) -> List<Profile> {
   require log.all(record => fits_chain(record, sensors))
   claim every profile in result { is_faithful(profile, log, sensors) }
+  claim every profile in result {
+    log[profile.first_record] is :part(_) and is_whole(profile, log)
+  }
 
   // Every part is in exactly one profile, and the profiles are in the log's order.
   claim every at, record in log {
