@@ -34,9 +34,21 @@ data Hold { sensor: Size, temperature: Temperature, profiles: List<Size> }
 
 data Spread { low: Celsius, high: Celsius }
 
+// Each sensor has its own value, in its own place.
+pub spec fn is_reading_of(row: [Reading], profile: Profile) -> Bool {
+  row.size == profile.temperatures.size
+    and every sensor, reading in row { reading.value() == profile.temperatures[sensor] }
+}
+
+spec fn keeps_values(history: [List<Reading>], profiles: [Profile]) -> Bool {
+  history.size == profiles.size and every at, row in history { is_reading_of(row, profiles[at]) }
+}
+
 // Returns each profile's readings. It looks at the whole log, so that a sensor is marked from the
 // profile in which it stuck, and not only from the one that gave it away.
 pub fn screen(profiles: [Profile], chain: Chain, min_repeats: Repeats) -> List<List<Reading>> {
+  claim keeps_values(result, profiles)
+
   var history = profiles.map(profile => profile.temperatures.map(value => Reading.of(value)))
 
   // Spikes are marked first so that they can't count against a neighbor.
@@ -44,9 +56,18 @@ pub fn screen(profiles: [Profile], chain: Chain, min_repeats: Repeats) -> List<L
 
   // This goes from the top down, so that `is_wrong_for_the_sea` can look past stuck sensors.
   for sensor in 0..chain.sensors {
+    // Without these, the proof takes a long search.
+    invariant keeps_values(history, profiles)
+
     for hold in holds(history, sensor) {
+      invariant keeps_values(history, profiles)
+
       if hold.profiles.size < min_repeats or not is_stuck(hold, history, chain) { continue }
-      for at in hold.profiles { history[at][sensor] = :stuck(hold.temperature) }
+      for at in hold.profiles {
+        invariant keeps_values(history, profiles)
+
+        history[at][sensor] = :stuck(hold.temperature)
+      }
     }
   }
 
@@ -57,6 +78,12 @@ pub fn screen(profiles: [Profile], chain: Chain, min_repeats: Repeats) -> List<L
 }
 
 fn holds(history: [List<Reading>], sensor: Size) -> List<Hold> {
+  claim every hold in result {
+    hold.sensor == sensor and every at in hold.profiles {
+      at < history.size and history[at].get(sensor)?.value() == Celsius(hold.temperature)
+    }
+  }
+
   var found = List<Hold>()
   for at, row in history {
     (:good(temperature) | :spike(temperature)) = row[sensor] else continue
