@@ -39,6 +39,19 @@ const max_fix_age = 24h
 const uniform_span: Celsius = 4
 
 pub fn survey(log: [Record], chain: Chain, min_repeats: Repeats) -> List<Row> {
+  // Each profile gets one row, in order, in which each sensor has its own value and place.
+  spec assembled = assembly.assemble(log, chain.sensors)
+  claim result.size == assembled.size and every at, row in result {
+    row.time == assembled[at].time and screening.is_reading_of(row.readings, assembled[at])
+  }
+
+  // The readings are judged by the whole log, but a row's depths come from its own readings alone.
+  spec judged = screening.screen(assembled, chain, min_repeats)
+  claim every at, row in result { row.readings == judged[at] }
+  claim every row in result {
+    row.readings.size == chain.sensors and row.boundaries == boundaries.locate(row.readings, chain)
+  }
+
   profiles = assembly.assemble(log, chain.sensors)
   history = screening.screen(profiles, chain, min_repeats)
   fixes = find_fixes(log)
@@ -63,6 +76,8 @@ pub fn survey(log: [Record], chain: Chain, min_repeats: Repeats) -> List<Row> {
 
 // A depth that jumped is marked and not changed, since ice does sometimes ridge or raft overnight.
 fn mark_jumps(edit rows: [Row], mark: Mark, depth_of: fn(Boundaries) -> Meters?) {
+  claim every at, row in rows { row == Row { ..(old rows)[at], marks: row.marks } }
+
   track = rows.map(row => Sighting { time: row.time, depth: depth_of(row.boundaries) })
   for at, is_jump in tracking.find_jumps(track) {
     if is_jump { rows[at].marks.push(mark) }
