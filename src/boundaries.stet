@@ -30,16 +30,28 @@ pub fn locate(profile: [Reading], chain: Chain) -> Boundaries {
   claim if result.snow() is some(thickness) { thickness >= 0 }
   claim if result.ice() is some(thickness) { thickness > 0 }
 
+  locate_among(readings.good_samples(profile), chain)
+}
+
+// What a failed sensor reads, and how it failed, make no difference to any boundary.
+pub proof fn failed_sensors_are_ignored(a: [Reading], b: [Reading], chain: Chain) {
+  require a.size == chain.sensors and readings.agree_where_good(a, b)
+  claim if locate(a, chain) returns in_a and locate(b, chain) returns in_b { in_a == in_b }
+
+  readings.same_good_samples(a, b)
+}
+
+fn locate_among(samples: [Sample], chain: Chain) -> Boundaries {
   spacing = F64(chain.spacing.units) / 1000.0
-  points = readings.good_samples(profile).map(sample => Point {
+  points = samples.map(sample => Point {
     depth: F64(sample.sensor) * spacing,
     temperature: F64(sample.temperature.units) / 10_000.0,
   })
 
   proposal = layers.propose(points, spacing)
-  surface = confirm(proposal.surface, profile, chain)
-  ice_top = confirm(proposal.ice_top, profile, chain)
-  ice_bottom = confirm(proposal.ice_bottom, profile, chain)
+  surface = confirm(proposal.surface, samples, chain)
+  ice_top = confirm(proposal.ice_top, samples, chain)
+  ice_bottom = confirm(proposal.ice_bottom, samples, chain)
 
   // If two boundaries cross, nothing says which of them is wrong.
   var found = Boundaries { surface, ice_top, ice_bottom }
@@ -58,18 +70,19 @@ pub fn locate(profile: [Reading], chain: Chain) -> Boundaries {
   found
 }
 
-fn confirm(proposed: F64?, profile: [Reading], chain: Chain) -> Meters? {
-  require profile.size == chain.sensors
-  claim if result is some(depth) { is_evident(profile, chain, depth) }
+fn confirm(proposed: F64?, samples: [Sample], chain: Chain) -> Meters? {
+  claim every profile: List<Reading> {
+    if are_good_in(samples, profile) and result is some(depth) { is_evident(profile, chain, depth) }
+  }
 
   depth = try Meters.from_float(try proposed, :half_even)
 
   // On a coarse chain, each reach stretches to two sensors.
   close = max(support_reach, Meters(chain.spacing) * 2)
   near = max(contrast_reach, Meters(chain.spacing) * 2)
-  _above = try extremes(profile, chain, depth - close, depth)
-  _below = try extremes(profile, chain, depth, depth + close)
-  nearby = try extremes(profile, chain, depth - near, depth + near)
+  _above = try extremes(samples, chain, depth - close, depth)
+  _below = try extremes(samples, chain, depth, depth + close)
+  nearby = try extremes(samples, chain, depth - near, depth + near)
   if nearby.warmest.temperature >= least_contrast + nearby.coldest.temperature {
     depth
   } else {
@@ -80,31 +93,33 @@ fn confirm(proposed: F64?, profile: [Reading], chain: Chain) -> Meters? {
 data Extremes { coldest: Sample, warmest: Sample }
 
 // Looks at the good sensors from one depth down to another, and returns none if there aren't any.
-fn extremes(profile: [Reading], chain: Chain, top: Meters, bottom: Meters) -> Extremes? {
-  require profile.size == chain.sensors
+fn extremes(samples: [Sample], chain: Chain, top: Meters, bottom: Meters) -> Extremes? {
   claim if result is some(found) {
-    is_between(found.coldest, profile, chain, top, bottom)
-      and is_between(found.warmest, profile, chain, top, bottom)
+    is_between(found.coldest, samples, chain, top, bottom)
+      and is_between(found.warmest, samples, chain, top, bottom)
   }
 
-  samples =
-    readings.good_samples(profile).filter(sample => top <= chain.depth_of(sample.sensor) <= bottom)
+  between = samples.filter(sample => top <= chain.depth_of(sample.sensor) <= bottom)
   Extremes {
-    coldest: try samples.min_by(sample => sample.temperature),
-    warmest: try samples.max_by(sample => sample.temperature),
+    coldest: try between.min_by(sample => sample.temperature),
+    warmest: try between.max_by(sample => sample.temperature),
   }
 }
 
 spec fn is_between(
   sample: Sample,
-  profile: [Reading],
+  samples: [Sample],
   chain: Chain,
   top: Meters,
   bottom: Meters,
 ) -> Bool {
-  sample.sensor < profile.size
-    and profile[sample.sensor] == :good(sample.temperature)
-    and top.units <= chain.spacing.units * sample.sensor <= bottom.units
+  samples.has(sample) and top.units <= chain.spacing.units * sample.sensor <= bottom.units
+}
+
+spec fn are_good_in(samples: [Sample], profile: [Reading]) -> Bool {
+  every sample in samples {
+    sample.sensor < profile.size and profile[sample.sensor] == :good(sample.temperature)
+  }
 }
 
 // The specs spell out their own numbers, in millimeters and degrees, so that they check the code's.

@@ -64,12 +64,35 @@ pub fn good_samples(readings: [Reading]) -> List<Sample> {
     sample.sensor < readings.size and readings[sample.sensor] == :good(sample.temperature)
   }
 
+  // None is left out, and they're in order.
+  claim every sensor, reading in readings {
+    if reading is :good(_) {
+      any sample in result { sample.sensor == sensor }
+    }
+  }
+
+  claim every j in 0..result.size {
+    every i in 0..j { result[i].sensor < result[j].sensor }
+  }
+
   var samples = List<Sample>()
   for sensor, reading in readings {
     if reading is :good(temperature) { samples.push(Sample { sensor, temperature }) }
   }
 
   samples
+}
+
+// The two profiles differ only in sensors that have failed, or are missing, in both.
+pub spec fn agree_where_good(a: [Reading], b: [Reading]) -> Bool {
+  a.size == b.size and every sensor in 0..a.size {
+    if a[sensor] is :good(_) or b[sensor] is :good(_) { a[sensor] == b[sensor] }
+  }
+}
+
+pub proof fn same_good_samples(a: [Reading], b: [Reading]) {
+  require agree_where_good(a, b)
+  claim good_samples(a) == good_samples(b)
 }
 
 // Judges the spikes afresh. It takes out the worst first, since a spike makes its neighbors look
