@@ -15,6 +15,9 @@ const contrast_reach: Meters = 0.3
 // It also needs a good sensor this close on each side, so that it's never placed in a missing line.
 const support_reach: Meters = 0.1
 
+// The top of the ice needs good readings that span this much. A summer profile spans about 2 °C.
+const least_span: Celsius = 2.5
+
 // Both thicknesses are known just when their two boundaries are.
 pub fn Boundaries.snow(self) -> Meters? { (try @ice_top) - (try @surface) }
 
@@ -26,7 +29,10 @@ pub fn locate(profile: [Reading], chain: Chain) -> Boundaries {
   claim if result.surface is some(depth) { is_evident(profile, chain, depth) }
   claim if result.ice_top is some(depth) { is_evident(profile, chain, depth) }
   claim if result.ice_bottom is some(depth) { is_evident(profile, chain, depth) }
-  claim if is_uniform(profile) { result.snow() is none and result.ice() is none }
+  claim if is_uniform(profile) or is_summer(profile) {
+    result.snow() is none and result.ice() is none
+  }
+
   claim if result.snow() is some(thickness) { thickness >= 0 }
   claim if result.ice() is some(thickness) { thickness > 0 }
 
@@ -66,8 +72,16 @@ fn locate_among(samples: [Sample], chain: Chain) -> Boundaries {
     found.surface = none
   }
 
-  if proposal.has_ice_above_top { found.ice_top = none }
+  if proposal.has_ice_above_top or not is_cold_enough(samples) { found.ice_top = none }
   found
+}
+
+// The top of the ice shows by the heat that flows up through it from the sea. Without that, a bend
+// is only how far a night's cold has gone into wet snow.
+fn is_cold_enough(samples: [Sample]) -> Bool {
+  coldest = samples.min_by(sample => sample.temperature) else return false
+  coldest.temperature < readings.coldest_seawater
+    and samples.any(sample => sample.temperature >= least_span + coldest.temperature)
 }
 
 fn confirm(proposed: F64?, samples: [Sample], chain: Chain) -> Meters? {
@@ -128,13 +142,20 @@ spec fn offset_mm(chain: Chain, sensor: Int, depth: Meters) -> Int {
   chain.spacing.units * sensor - depth.units
 }
 
-spec fn differ(a: Reading, b: Reading) -> Bool {
-  a is :good(cold) and b is :good(warm) and warm - cold >= 0.5
+spec fn differ(a: Reading, b: Reading, least: Celsius) -> Bool {
+  a is :good(cold) and b is :good(warm) and warm - cold >= least
 }
 
 spec fn is_uniform(profile: [Reading]) -> Bool {
   every a in profile {
-    every b in profile { not differ(a, b) }
+    every b in profile { not differ(a, b, 2.5) }
+  }
+}
+
+// Nothing is colder than the sea can be, however warm the air is.
+spec fn is_summer(profile: [Reading]) -> Bool {
+  every reading in profile {
+    if reading is :good(temperature) { temperature >= -2.5 }
   }
 }
 
@@ -149,7 +170,7 @@ spec fn is_evident(profile: [Reading], chain: Chain, depth: Meters) -> Bool {
     })
     and any i in 0..profile.size {
       any j in 0..profile.size {
-        differ(profile[i], profile[j])
+        differ(profile[i], profile[j], 0.5)
           and offset_mm(chain, i, depth).abs() <= near
           and offset_mm(chain, j, depth).abs() <= near
       }

@@ -23,6 +23,39 @@ test "temperatures that are too uniform give none" {
   expect found.snow() is none and found.ice() is none
 }
 
+fn locate_values(values: [Celsius], spacing: chain.Spacing) -> Boundaries {
+  profile = values.map(value => Reading.of(value))
+  locate(profile, Chain { sensors: profile.size, per_line: profile.size, spacing })
+}
+
+test "a cold night in summer gives no thickness" {
+  // The cold has gone 0.15 m into wet snow, and the bend there looks like the top of the ice.
+  snow: List<Celsius> = [-1.27, -0.74, -0.21, -0.11, -0.01, 0.09, 0.19]
+  ice = List<Celsius>.filled_by(10, at => 0.01 - Celsius.units(1800 * at))
+  sea = List<Celsius>.filled(2, each(-1.8, -2.4))
+  found = locate_values(List<Celsius>.filled(11, -1.8) + snow + ice + sea, 0.05)
+  expect found == Boundaries { surface: 0.5, ice_top: none, ice_bottom: none }
+}
+
+// Air that's `span` colder than the sea, over 0.1 m of snow and 0.5 m of ice that share the span.
+fn young_ice(span: Celsius, sea: Celsius) -> Boundaries {
+  values = List<Celsius>.filled_by(50, sensor => {
+    sea - (span * (5 * (15 - sensor).clamp(0, 5) + (40 - sensor).clamp(0, 25))).div(50, :half_even)
+  })
+
+  locate_values(values, 0.02)
+}
+
+test "a thickness needs readings that span 2.5 °C" {
+  expect young_ice(2.5, -1.8) == Boundaries { surface: 0.2, ice_top: 0.3, ice_bottom: 0.8 }
+  expect young_ice(2.49, -1.8) == Boundaries { surface: 0.2, ice_top: none, ice_bottom: 0.8 }
+}
+
+test "and one that's colder than any seawater" {
+  expect young_ice(2.6, 0.09).snow() == 0.1
+  expect young_ice(2.6, 0.1).snow() is none
+}
+
 test "a few failed sensors anywhere, whatever they read, move nothing" {
   var profile = column(10)
   first = each(0..98)
