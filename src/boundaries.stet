@@ -23,6 +23,12 @@ pub fn Boundaries.snow(self) -> Meters? { (try @ice_top) - (try @surface) }
 
 pub fn Boundaries.ice(self) -> Meters? { (try @ice_bottom) - (try @ice_top) }
 
+fn Boundaries.is_crossed(self) -> Bool {
+  (@snow() is some(snow) and snow < 0)
+    or (@ice() is some(ice) and ice <= 0)
+    or (@surface is some(surface) and @ice_bottom is some(bottom) and bottom <= surface)
+}
+
 pub fn locate(profile: [Reading], chain: Chain) -> Boundaries {
   require profile.size == chain.sensors
 
@@ -35,6 +41,9 @@ pub fn locate(profile: [Reading], chain: Chain) -> Boundaries {
 
   claim if result.snow() is some(thickness) { thickness >= 0 }
   claim if result.ice() is some(thickness) { thickness > 0 }
+  claim if result.surface is some(surface) and result.ice_bottom is some(bottom) {
+    surface < bottom
+  }
 
   locate_among(readings.good_samples(profile), chain)
 }
@@ -61,7 +70,7 @@ fn locate_among(samples: [Sample], chain: Chain) -> Boundaries {
 
   // If two boundaries cross, nothing says which of them is wrong.
   var found = Boundaries { surface, ice_top, ice_bottom }
-  if (found.snow() is some(snow) and snow < 0) or (found.ice() is some(ice) and ice <= 0) {
+  if found.is_crossed() {
     return Boundaries { surface: none, ice_top: none, ice_bottom: none }
   }
 

@@ -80,6 +80,13 @@ test "a boundary in the middle of a missing line is unknown" {
   expect locate(profile, hundred) == Boundaries { ..truth, ice_bottom: none }
 }
 
+test "boundaries are crossed if any two are out of order, but bare ice isn't" {
+  expect not truth.is_crossed() and not Boundaries { ..truth, surface: 0.5 }.is_crossed()
+  expect Boundaries { ..truth, surface: 0.501 }.is_crossed()
+  expect Boundaries { ..truth, ice_bottom: 0.5 }.is_crossed()
+  expect Boundaries { surface: 1.7, ice_top: none, ice_bottom: 1.7 }.is_crossed()
+}
+
 test "any readings can be searched" (profile: [Reading; 12], spacing: chain.Spacing) {
   _ = locate(profile, Chain { sensors: 12, per_line: 12, spacing })
 }
