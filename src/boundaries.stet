@@ -1,9 +1,10 @@
 // The boundaries that a profile really shows. src/layers.stet proposes them in floating point, and
 // this module keeps only those that the readings bear out, in exact arithmetic.
 import ./chain { Celsius, Chain, Meters }
-import ./layers
+import ./layers { Proposal }
 import ./readings { Reading, Sample }
 import ./segments { Point }
+import ./wrong_side
 
 // Depths below the top sensor. Each is none if the profile doesn't show it.
 pub data Boundaries { surface: Meters?, ice_top: Meters?, ice_bottom: Meters? }
@@ -57,31 +58,44 @@ pub proof fn failed_sensors_are_ignored(a: [Reading], b: [Reading], chain: Chain
 }
 
 fn locate_among(samples: [Sample], chain: Chain) -> Boundaries {
-  spacing = F64(chain.spacing.units) / 1000.0
-  points = samples.map(sample => Point {
+  spacing = spacing_of(chain)
+  points = points_of(samples, spacing)
+  proposal = layers.propose(points, spacing)
+  var found = confirm_all(proposal, samples, chain)
+
+  // A depth with a sensor on its wrong side is dropped. That comes last, so that it can't hide a
+  // crossing.
+  if wrong_side.has_air_below_surface(proposal, points, spacing) {
+    if found.ice_top == found.surface { found.ice_top = none }
+    found.surface = none
+  }
+
+  if wrong_side.has_ice_above_top(proposal, points, spacing) { found.ice_top = none }
+  found
+}
+
+fn spacing_of(chain: Chain) -> F64 { F64(chain.spacing.units) / 1000.0 }
+
+fn points_of(samples: [Sample], spacing: F64) -> List<Point> {
+  samples.map(sample => Point {
     depth: F64(sample.sensor) * spacing,
     temperature: F64(sample.temperature.units) / 10_000.0,
   })
+}
 
-  proposal = layers.propose(points, spacing)
-  surface = confirm(proposal.surface, samples, chain)
-  ice_top = confirm(proposal.ice_top, samples, chain)
-  ice_bottom = confirm(proposal.ice_bottom, samples, chain)
+fn confirm_all(proposal: Proposal, samples: [Sample], chain: Chain) -> Boundaries {
+  var found = Boundaries {
+    surface: confirm(proposal.surface?.depth, samples, chain),
+    ice_top: confirm(proposal.ice_top?.depth, samples, chain),
+    ice_bottom: confirm(proposal.ice_bottom?.depth, samples, chain),
+  }
 
   // If two boundaries cross, nothing says which of them is wrong.
-  var found = Boundaries { surface, ice_top, ice_bottom }
   if found.is_crossed() {
     return Boundaries { surface: none, ice_top: none, ice_bottom: none }
   }
 
-  // A depth with a sensor on its wrong side is dropped. That comes last, so that it can't hide a
-  // crossing.
-  if proposal.has_air_below_surface {
-    if ice_top == surface { found.ice_top = none }
-    found.surface = none
-  }
-
-  if proposal.has_ice_above_top or not is_cold_enough(samples) { found.ice_top = none }
+  if proposal.is_top_at_the_sea or not is_cold_enough(samples) { found.ice_top = none }
   found
 }
 

@@ -7,18 +7,17 @@ import ./chain
 import ./readings
 import ./segments { Point, Segment }
 
-// Depths in meters. These are only proposals, which src/boundaries.stet checks. It also drops a
-// depth that's flagged here as having a sensor on its wrong side.
+// These are only proposals, which src/boundaries.stet checks.
 pub data Proposal {
-  surface: F64?,
-  ice_top: F64?,
-  ice_bottom: F64?,
-  has_air_below_surface: Bool,
-  has_ice_above_top: Bool,
+  surface: Bend?,
+  ice_top: Bend?,
+  ice_bottom: Bend?,
+  is_bare: Bool = false,            // The top of the ice is the surface's own bend.
+  is_top_at_the_sea: Bool = false,  // The top of the ice may really be its bottom.
 }
 
-// The corner below the segment at `index`.
-data Bend { index: Size, depth: F64, upper: Segment, lower: Segment }
+// The corner below the segment at `index`. Its depth is in meters.
+pub data Bend { index: Size, depth: F64, upper: Segment, lower: Segment }
 
 // At a boundary, one side is at least this many times as steep as the other.
 const least_slope_ratio = 3.0
@@ -31,7 +30,7 @@ const least_snow_slope = 8.0
 const least_rise = 0.95
 
 // The air's sensors agree to within this many °C of their mean.
-const air_scatter = 0.6
+pub const air_scatter = 0.6
 
 // Without a bend for the top of the ice, a thinner layer than this might be snow on warm ice.
 const deepest_snow = 0.6
@@ -52,21 +51,6 @@ const tail_chill = 0.07
 // How many meters of failed sensors a line may be drawn across.
 const widest_gap = 0.11
 
-// A sensor reads a layer's temperature if it's within this many °C of it.
-const layer_noise = 0.3
-
-// A sensor that's more than this many °C off the ice's line shows that the ice has ended.
-const ice_scatter = 0.6
-
-// A sensor is at a boundary, and belongs to both layers, if it's within `boundary_width` meters of
-// it, or if the layer across it isn't a better match than its own by `telling_margin` °C.
-const boundary_width = 0.01
-const telling_margin = 0.15
-
-// This many meters below the surface, even the gentlest snow would differ from the air by more than
-// `layer_noise`. So a sensor there isn't at the surface, however well the snow's line matches it.
-const surface_width = 0.04
-
 pub fn propose(points: [Point], spacing: F64) -> Proposal {
   lines = fit_around_gaps(points, spacing)
   bends = find_bends(lines, spacing)
@@ -80,26 +64,24 @@ pub fn propose(points: [Point], spacing: F64) -> Proposal {
   })
 
   var proposal = Proposal {
-    surface: surface?.depth,
-    ice_top: ice_top?.depth,
-    ice_bottom: bottom?.depth,
-    has_air_below_surface: surface is some(bend) and has_air_below(bend, points, spacing),
-    has_ice_above_top: ice_top is some(top)
-      and (has_ice_in_snow(top, points, spacing) or is_at_the_sea(top, lines, points)),
+    surface,
+    ice_top,
+    ice_bottom: bottom,
+    is_top_at_the_sea: ice_top is some(top) and is_at_the_sea(top, lines, points),
   }
 
   if ice_top is not none { return proposal }
-  if proposal.ice_bottom is some(depth) and depth - top_of_slope(lines, depth) < deepest_snow {
+  if bottom is some(bend) and bend.depth - top_of_slope(lines, bend.depth) < deepest_snow {
     return Proposal { ..proposal, ice_bottom: none }
   }
 
   // A slope that changes only gently from the air to the sea means that there's no snow.
-  if surface is some(top)
+  if surface is not none
       and bottom is not none
       and first < end
       and is_one_material(lines[first..end], spacing) {
-    proposal.ice_top = top.depth
-    proposal.has_ice_above_top = has_ice_in_air(top, points, spacing)
+    proposal.ice_top = surface
+    proposal.is_bare = true
   }
 
   proposal
@@ -171,47 +153,17 @@ fn is_steeper(bend: Bend, side: Side, least_slope: F64) -> Bool {
 }
 
 fn is_surface(bend: Bend, points: [Point]) -> Bool {
-  air = air_above(bend, points)
-  mean = mean_temperature(air)
+  mean = air_temperature(bend, points)
   is_steeper(bend, :lower, least_snow_slope)
-    and air.all(point => (point.temperature - mean).abs() <= air_scatter)
+    and air_above(bend, points).all(point => (point.temperature - mean).abs() <= air_scatter)
+}
+
+pub fn air_temperature(surface: Bend, points: [Point]) -> F64 {
+  mean_temperature(air_above(surface, points))
 }
 
 fn air_above(surface: Bend, points: [Point]) -> List<Point> {
   points.filter(point => point.depth <= surface.upper.bottom)
-}
-
-// Snow that's too thin for a line of its own leaves a step, so the line beneath it meets the air's
-// too high up.
-fn has_air_below(surface: Bend, points: [Point], spacing: F64) -> Bool {
-  air = mean_temperature(air_above(surface, points))
-  for point in points {
-    off_air = (point.temperature - air).abs()
-    if off_air > air_scatter { break }
-
-    below = point.depth - surface.depth
-    is_clear = below > surface_width
-      or (is_past_boundary(below, spacing)
-        and off_line(point, surface.lower) > off_air + telling_margin)
-    if off_air <= layer_noise and is_clear { return true }
-  }
-
-  false
-}
-
-// A line through a sensor or two of snow is too gentle, so it meets the ice's too low down.
-fn has_ice_in_snow(top: Bend, points: [Point], spacing: F64) -> Bool {
-  on_ice_line_above(top, points, spacing).any(point => {
-    off_line(point, top.upper) > off_line(point, top.lower) + telling_margin
-  })
-}
-
-// The line of bare ice that's colder than the air meets the air's too low down as well.
-fn has_ice_in_air(top: Bend, points: [Point], spacing: F64) -> Bool {
-  air = mean_temperature(air_above(top, points))
-  on_ice_line_above(top, points, spacing).any(point => {
-    (point.temperature - air).abs() > max(layer_noise, off_line(point, top.lower) + telling_margin)
-  })
 }
 
 // A short line through the first sensors of the sea can slope enough to pass for ice. But then the
@@ -224,29 +176,6 @@ fn is_at_the_sea(top: Bend, lines: [Segment], points: [Point]) -> Bool {
   first_on_slope = top_of_slope(lines, top.depth)
   start = points.last_where(point => point.depth < first_on_slope)?.depth else first_on_slope
   top.depth - start >= deepest_snow
-}
-
-// It stops where the profile leaves the ice's line, which may cross it again by chance further up.
-fn on_ice_line_above(top: Bend, points: [Point], spacing: F64) -> List<Point> {
-  var found = List<Point>()
-  for point in reverse points {
-    if not is_past_boundary(top.depth - point.depth, spacing) { continue }
-
-    off_ice = off_line(point, top.lower)
-    if off_ice > ice_scatter { break }
-    if off_ice <= layer_noise { found.push(point) }
-  }
-
-  found
-}
-
-// On a fine chain the boundary narrows, so that it never holds two sensors.
-fn is_past_boundary(distance: F64, spacing: F64) -> Bool {
-  distance > min(boundary_width, spacing / 2.0)
-}
-
-fn off_line(point: Point, line: Segment) -> F64 {
-  (point.temperature - line.temperature_at(point.depth)).abs()
 }
 
 // Heat has to be flowing up on both sides, since a thaw soaking down into the snow makes a bend

@@ -16,7 +16,7 @@ fn through(corners: [(F64, F64)]) -> List<Point> {
 fn found(points: [Point]) -> Text {
   proposal = propose(points, 0.02)
   [proposal.surface, proposal.ice_top, proposal.ice_bottom]
-    .map(depth => depth.map(meters => meters.to_fixed(2)) else "?")
+    .map(found => found.map(bend => bend.depth.to_fixed(2)) else "?")
     .join(" ")
 }
 

@@ -1,0 +1,86 @@
+// Finds the sensors that are plainly on the wrong side of a proposed boundary.
+//
+// Depths are in meters, and temperatures in °C.
+import ./layers { Bend, Proposal, air_scatter, air_temperature }
+import ./segments { Point, Segment }
+
+// A sensor reads a layer's temperature if it's within this many °C of it.
+const layer_noise = 0.3
+
+// A sensor that's more than this many °C off the ice's line shows that the ice has ended.
+const ice_scatter = 0.6
+
+// A sensor is at a boundary, and belongs to both layers, if it's within `boundary_width` meters of
+// it, or if the layer across it isn't a better match than its own by `telling_margin` °C.
+const boundary_width = 0.01
+const telling_margin = 0.15
+
+// This many meters below the surface, even the gentlest snow would differ from the air by more than
+// `layer_noise`. So a sensor there isn't at the surface, however well the snow's line matches it.
+const surface_width = 0.04
+
+// Snow that's too thin for a line of its own leaves a step, so the line beneath it meets the air's
+// too high up.
+pub fn has_air_below_surface(proposal: Proposal, points: [Point], spacing: F64) -> Bool {
+  surface = proposal.surface else return false
+  air = air_temperature(surface, points)
+  for point in points {
+    off_air = (point.temperature - air).abs()
+    if off_air > air_scatter { break }
+
+    below = point.depth - surface.depth
+    is_clear = below > surface_width
+      or (is_past_boundary(below, spacing)
+        and off_line(point, surface.lower) > off_air + telling_margin)
+    if off_air <= layer_noise and is_clear { return true }
+  }
+
+  false
+}
+
+pub fn has_ice_above_top(proposal: Proposal, points: [Point], spacing: F64) -> Bool {
+  top = proposal.ice_top else return false
+  if proposal.is_bare {
+    has_ice_in_air(top, points, spacing)
+  } else {
+    has_ice_in_snow(top, points, spacing)
+  }
+}
+
+// A line through a sensor or two of snow is too gentle, so it meets the ice's too low down.
+fn has_ice_in_snow(top: Bend, points: [Point], spacing: F64) -> Bool {
+  on_ice_line_above(top, points, spacing).any(point => {
+    off_line(point, top.upper) > off_line(point, top.lower) + telling_margin
+  })
+}
+
+// The line of bare ice that's colder than the air meets the air's too low down as well.
+fn has_ice_in_air(top: Bend, points: [Point], spacing: F64) -> Bool {
+  air = air_temperature(top, points)
+  on_ice_line_above(top, points, spacing).any(point => {
+    (point.temperature - air).abs() > max(layer_noise, off_line(point, top.lower) + telling_margin)
+  })
+}
+
+// It stops where the profile leaves the ice's line, which may cross it again by chance further up.
+fn on_ice_line_above(top: Bend, points: [Point], spacing: F64) -> List<Point> {
+  var found = List<Point>()
+  for point in reverse points {
+    if not is_past_boundary(top.depth - point.depth, spacing) { continue }
+
+    off_ice = off_line(point, top.lower)
+    if off_ice > ice_scatter { break }
+    if off_ice <= layer_noise { found.push(point) }
+  }
+
+  found
+}
+
+// On a fine chain the boundary narrows, so that it never holds two sensors.
+fn is_past_boundary(distance: F64, spacing: F64) -> Bool {
+  distance > min(boundary_width, spacing / 2.0)
+}
+
+fn off_line(point: Point, line: Segment) -> F64 {
+  (point.temperature - line.temperature_at(point.depth)).abs()
+}
