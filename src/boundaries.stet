@@ -1,7 +1,7 @@
 // The boundaries that a profile really shows. src/layers.stet proposes them in floating point, and
 // this module keeps only those that the readings bear out, in exact arithmetic.
 import ./chain { Celsius, Chain, Meters }
-import ./layers { Proposal }
+import ./layers { Bend, Proposal }
 import ./readings { Reading, Sample }
 import ./segments { Point }
 import ./wrong_side
@@ -46,6 +46,9 @@ pub fn locate(profile: [Reading], chain: Chain) -> Boundaries {
     surface < bottom
   }
 
+  // This carries the claims of `locate_among` over to every good sensor.
+  claim result == locate_among(readings.good_samples(profile), chain)
+
   locate_among(readings.good_samples(profile), chain)
 }
 
@@ -58,6 +61,24 @@ pub proof fn failed_sensors_are_ignored(a: [Reading], b: [Reading], chain: Chain
 }
 
 fn locate_among(samples: [Sample], chain: Chain) -> Boundaries {
+  spec step = spacing_of(chain)
+  spec sensors = points_of(samples, step)
+  spec fit = layers.propose(sensors, step)
+  spec confirmed = confirm_all(fit, samples, chain)
+  spec is_surface_wrong = wrong_side.is_surface_contradicted(fit, sensors, step)
+  spec is_top_wrong = wrong_side.is_top_contradicted(fit, sensors, step)
+    or (is_surface_wrong and confirmed.ice_top == confirmed.surface)
+
+  // A depth is emptied if a sensor contradicts it, and no other is emptied with it.
+  claim result.surface == if is_surface_wrong { none } else { confirmed.surface }
+  claim result.ice_top == if is_top_wrong { none } else { confirmed.ice_top }
+  claim result.ice_bottom == confirmed.ice_bottom
+
+  // No depth is moved from the bend that was checked.
+  claim is_unmoved(result.surface, fit.surface)
+    and is_unmoved(result.ice_top, fit.ice_top)
+    and is_unmoved(result.ice_bottom, fit.ice_bottom)
+
   spacing = spacing_of(chain)
   points = points_of(samples, spacing)
   proposal = layers.propose(points, spacing)
@@ -157,6 +178,10 @@ spec fn are_good_in(samples: [Sample], profile: [Reading]) -> Bool {
   every sample in samples {
     sample.sensor < profile.size and profile[sample.sensor] == :good(sample.temperature)
   }
+}
+
+spec fn is_unmoved(depth: Meters?, proposed: Bend?) -> Bool {
+  depth is none or (proposed is some(bend) and depth == Meters.from_float(bend.depth, :half_even))
 }
 
 // The specs spell out their own numbers, in millimeters and degrees, so that they check the code's.

@@ -22,6 +22,8 @@ const surface_width = 0.04
 // Snow that's too thin for a line of its own leaves a step, so the line beneath it meets the air's
 // too high up.
 pub fn has_air_below_surface(proposal: Proposal, points: [Point], spacing: F64) -> Bool {
+  claim result == is_surface_contradicted(proposal, points, spacing)
+
   surface = proposal.surface else return false
   air = air_temperature(surface, points)
   for point in points {
@@ -39,6 +41,8 @@ pub fn has_air_below_surface(proposal: Proposal, points: [Point], spacing: F64) 
 }
 
 pub fn has_ice_above_top(proposal: Proposal, points: [Point], spacing: F64) -> Bool {
+  claim result == is_top_contradicted(proposal, points, spacing)
+
   top = proposal.ice_top else return false
   if proposal.is_bare {
     has_ice_in_air(top, points, spacing)
@@ -64,6 +68,18 @@ fn has_ice_in_air(top: Bend, points: [Point], spacing: F64) -> Bool {
 
 // It stops where the profile leaves the ice's line, which may cross it again by chance further up.
 fn on_ice_line_above(top: Bend, points: [Point], spacing: F64) -> List<Point> {
+  claim every at, point in points {
+    if is_on_ice_line(points, at, top, spacing) {
+      any kept in result { identical(kept, point) }
+    }
+  }
+
+  claim every kept in result {
+    any at, point in points {
+      is_on_ice_line(points, at, top, spacing) and identical(kept, point)
+    }
+  }
+
   var found = List<Point>()
   for point in reverse points {
     if not is_past_boundary(top.depth - point.depth, spacing) { continue }
@@ -83,4 +99,54 @@ fn is_past_boundary(distance: F64, spacing: F64) -> Bool {
 
 fn off_line(point: Point, line: Segment) -> F64 {
   (point.temperature - line.temperature_at(point.depth)).abs()
+}
+
+// The specs are the rules in NOTES.md. They spell out their own numbers, so that they check the
+// code's. Distances are from a bend's depth before it's rounded to the millimeter.
+
+spec fn is_clear_of_boundary(distance: F64, spacing: F64) -> Bool {
+  distance > min(0.01, spacing / 2.0)
+}
+
+spec fn miss(point: Point, line: Segment) -> F64 {
+  (point.temperature - (line.intercept + line.slope * point.depth)).abs()
+}
+
+spec fn is_air_below(points: [Point], at: Int, surface: Bend, air: F64, spacing: F64) -> Bool {
+  point = points.get(at) else return false
+  off_air = (point.temperature - air).abs()
+  below = point.depth - surface.depth
+  off_air <= 0.3
+    and (below > 0.04
+      or (is_clear_of_boundary(below, spacing) and miss(point, surface.lower) > off_air + 0.15))
+    and every above in 0..at { not ((points[above].temperature - air).abs() > 0.6) }
+}
+
+pub spec fn is_surface_contradicted(proposal: Proposal, points: [Point], spacing: F64) -> Bool {
+  surface = proposal.surface else return false
+  air = air_temperature(surface, points)
+  any at in 0..points.size { is_air_below(points, at, surface, air, spacing) }
+}
+
+spec fn is_on_ice_line(points: [Point], at: Int, top: Bend, spacing: F64) -> Bool {
+  point = points.get(at) else return false
+  is_clear_of_boundary(top.depth - point.depth, spacing)
+    and miss(point, top.lower) <= 0.3
+    and every lower in at + 1..points.size {
+      not (is_clear_of_boundary(top.depth - points[lower].depth, spacing)
+        and miss(points[lower], top.lower) > 0.6)
+    }
+}
+
+pub spec fn is_top_contradicted(proposal: Proposal, points: [Point], spacing: F64) -> Bool {
+  top = proposal.ice_top else return false
+  any at, point in points {
+    is_on_ice_line(points, at, top, spacing)
+      and if proposal.is_bare {
+        (point.temperature - air_temperature(top, points)).abs()
+          > max(0.3, miss(point, top.lower) + 0.15)
+      } else {
+        miss(point, top.upper) > miss(point, top.lower) + 0.15
+      }
+  }
 }
