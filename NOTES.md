@@ -50,9 +50,10 @@
   unless it's more than 4 cm below the surface.
 - A sensor below the surface is in the air if it's within 0.3 °C of the air's mean, and every good
   sensor above it is within 0.6 °C. That empties the surface, and on bare ice the top of the ice too.
+  Either mean will do: that of the sensors down to the end of the air's line, or down to the surface.
 - A sensor above the top of the ice is in the ice if it's within 0.3 °C of the ice's line, and every
-  good sensor from there down to the boundary is within 0.6 °C. On bare ice, it also has to be more
-  than 0.3 °C from the air's mean. That empties the top of the ice, and leaves the surface.
+  good sensor between it and those at the boundary is within 0.6 °C. On bare ice, it also has to be
+  more than 0.3 °C from the air's mean. That empties the top of the ice, and leaves the surface.
 - The top of the ice is also emptied if either of the first two sensors on the ice's line reads
   seawater, and it's 0.6 m or more below the last sensor before the slope. That bend is the bottom.
 - Two depths agree if they're within 6 cm, plus 2 cm for each day between them. A depth is a jump if

@@ -245,3 +245,10 @@ test "snow that's deeper than 0.6 m still has a top of the ice, on ice that's co
   expect locate(floe.profile, floe.chain).ice_top is some(top)
     and (top - floe.ice_top).abs() <= 0.01
 }
+
+test "a sensor from the snow in the air's line doesn't hide that one below the surface is air" {
+  // The air's line takes in the sensor at 0.8 m, and meets the ice's 3 cm above the one at 0.6 m.
+  air = List<Celsius>.filled(4, -16.3)
+  found = locate_values(air + [-15.64, -11.86, -9.73, -7.6, -5.47, -3.34, -1.8, -1.8], 0.2)
+  expect found == Boundaries { surface: none, ice_top: none, ice_bottom: 1.945 }
+}

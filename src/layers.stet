@@ -210,7 +210,7 @@ fn mean_seawater(points: [Point], top: F64, bottom: F64) -> F64? {
   if water.is_empty() { none } else { mean_temperature(water) }
 }
 
-fn mean_temperature(points: [Point]) -> F64 {
+pub fn mean_temperature(points: [Point]) -> F64 {
   points.sum(point => point.temperature) / F64(points.size)
 }
 

@@ -25,7 +25,20 @@ pub fn has_air_below_surface(proposal: Proposal, points: [Point], spacing: F64) 
   claim result == is_surface_contradicted(proposal, points, spacing)
 
   surface = proposal.surface else return false
-  air = air_temperature(surface, points)
+  has_air_below(surface, air_temperature(surface, points), points, spacing)
+    or (mean_above(surface, points) is some(air) and has_air_below(surface, air, points, spacing))
+}
+
+// The air's line may take in a sensor from the snow, which pulls its mean away from the air's. This
+// one leaves that out, but has less to go on if the surface is much too high. So both are tried.
+fn mean_above(surface: Bend, points: [Point]) -> F64? {
+  above = points.filter(point => point.depth <= surface.depth)
+  if above.is_empty() { none } else { layers.mean_temperature(above) }
+}
+
+fn has_air_below(surface: Bend, air: F64, points: [Point], spacing: F64) -> Bool {
+  claim result == any at in 0..points.size { is_air_below(points, at, surface, air, spacing) }
+
   for point in points {
     off_air = (point.temperature - air).abs()
     if off_air > air_scatter { break }
@@ -124,8 +137,11 @@ spec fn is_air_below(points: [Point], at: Int, surface: Bend, air: F64, spacing:
 
 pub spec fn is_surface_contradicted(proposal: Proposal, points: [Point], spacing: F64) -> Bool {
   surface = proposal.surface else return false
-  air = air_temperature(surface, points)
-  any at in 0..points.size { is_air_below(points, at, surface, air, spacing) }
+  any at in 0..points.size {
+    is_air_below(points, at, surface, air_temperature(surface, points), spacing)
+      or (mean_above(surface, points) is some(air)
+        and is_air_below(points, at, surface, air, spacing))
+  }
 }
 
 spec fn is_on_ice_line(points: [Point], at: Int, top: Bend, spacing: F64) -> Bool {
