@@ -92,7 +92,14 @@ test "any readings can be searched" (profile: [Reading; 12], spacing: chain.Spac
 }
 
 // A steady winter profile, and where its snow really begins and ends.
-data Floe { chain: Chain, profile: List<Reading>, surface: Meters, ice_top: Meters }
+data Floe {
+  chain: Chain,
+  profile: List<Reading>,
+  surface: Meters,
+  ice_top: Meters,
+  ice_slope: F64,  // in °C/m
+  noise: Celsius,
+}
 
 const spacings: List<chain.Spacing> = [0.01, 0.02, 0.05, 0.1, 0.2]
 
@@ -115,6 +122,8 @@ fn draw_floe(edit rng: random.Rng, spacing: chain.Spacing, snow_mm: Int, noise: 
     profile,
     surface: Meters.units(surface_mm),
     ice_top: Meters.units(ice_top_mm),
+    ice_slope: F64(chill.units) / 10.0 / F64(7 * snow_mm + ice_mm),
+    noise,
   }
 }
 
@@ -131,7 +140,30 @@ fn Floe.good_depths(self) -> List<Meters> {
   readings.good_samples(@profile).map(sample => @chain.depth_of(sample.sensor))
 }
 
-// The noise in the readings, and how far on the wrong side of a boundary it may hide a sensor.
+// NOTES.md lets a sensor be 1 cm on the wrong side of a boundary, or half a spacing if that's less.
+fn Floe.is_at_boundary(self, distance: Meters) -> Bool {
+  distance <= 0.01 and distance * 2 <= @chain.spacing
+}
+
+// Further off, a sensor in the air has to match the line beneath the surface to within 0.15 °C.
+// Noise can move both its reading and the air's mean.
+fn Floe.matches_snow(self, depth: Meters) -> Bool {
+  spacing = spacing_of(@chain)
+  points = points_of(readings.good_samples(@profile), spacing)
+  surface = layers.propose(points, spacing).surface else return false
+  point = points[@good_depths().find(depth) else return false]
+  off_line = (point.temperature - surface.lower.temperature_at(point.depth)).abs()
+  off_line <= 0.15 + 2.0 * F64(@noise.units) / 10_000.0
+}
+
+// For one in the ice, the true slope has to change its reading by at most `margin` °C on the way.
+// The depth was rounded, and noise moves the reading against each of two lines that it moves too.
+fn Floe.matches_above(self, distance: Meters, margin: F64) -> Bool {
+  unrounded = (F64(distance.units) - 0.5) / 1000.0
+  unrounded * @ice_slope <= margin + 4.0 * F64(@noise.units) / 10_000.0
+}
+
+// The noise in the readings, and how far on the wrong side it may hide a sensor on any slope.
 const noise_and_leeway: List<(Celsius, Meters)> = [(0, 0.02), (0.05, 0.04)]
 
 test "no surface has a sensor that's in the air clearly below it" (seed: u64) {
@@ -141,15 +173,21 @@ test "no surface has a sensor that's in the air clearly below it" (seed: u64) {
       floe = draw_thin_snow(edit rng, spacing, noise)
       found = locate(floe.profile, floe.chain)
       air = floe.good_depths().filter(depth => depth <= floe.surface)
-      if found.surface is some(surface) { expect air.all(depth => depth <= surface + leeway) }
       if found.ice_top is some(top) { expect air.all(depth => depth <= top + leeway) }
+      surface = found.surface else continue
+      expect air.all(depth => depth <= surface + leeway)
+      expect air.all(depth => floe.is_at_boundary(depth - surface) or floe.matches_snow(depth))
     }
   }
 }
 
-fn expect_no_ice_above_top(floe: Floe, leeway: Meters) {
+fn expect_no_ice_above_top(floe: Floe, leeway: Meters, margin: F64) {
   top = locate(floe.profile, floe.chain).ice_top else return
-  expect floe.good_depths().all(depth => depth < floe.ice_top or depth >= top - leeway)
+  ice = floe.good_depths().filter(depth => depth >= floe.ice_top)
+  expect ice.all(depth => depth >= top - leeway)
+  expect ice.all(
+    depth => floe.is_at_boundary(top - depth) or floe.matches_above(top - depth, margin)
+  )
 }
 
 test "no top of the ice has a sensor that's in the ice clearly above it" (seed: u64) {
@@ -157,7 +195,7 @@ test "no top of the ice has a sensor that's in the ice clearly above it" (seed: 
   for spacing in spacings {
     for (noise, leeway) in noise_and_leeway {
       for _ in 0..5 {
-        expect_no_ice_above_top(draw_thin_snow(edit rng, spacing, noise), leeway)
+        expect_no_ice_above_top(draw_thin_snow(edit rng, spacing, noise), leeway, 0.15)
       }
     }
   }
@@ -170,7 +208,7 @@ test "nor does the top of bare ice, when the air has just turned warmer" (seed: 
     air = floe.profile[0].value() else panic("the top sensor has a value")
     warmer = Reading.of(air + Celsius.units(rng.below(30_000)))
     for sensor in 0..floe.ice_top.units.ceil_div(spacing.units) { floe.profile[sensor] = warmer }
-    expect_no_ice_above_top(floe, 0.05)
+    expect_no_ice_above_top(floe, 0.05, 0.3)
   }
 }
 
@@ -178,7 +216,29 @@ test "noise on a coarse chain never turns most of the ice into snow" (seed: u64)
   var rng = random.new(seed)
   for _ in 0..50 {
     floe = draw_thin_snow(edit rng, if rng.chance(0.5) { 0.1 } else { 0.2 }, 0.15)
-    expect_no_ice_above_top(floe, 0.5)
+    top = locate(floe.profile, floe.chain).ice_top else continue
+    expect floe.good_depths().all(depth => depth < floe.ice_top or depth >= top - 0.5)
+  }
+}
+
+// This knows nothing of the fit or of the air's mean, which the claims share with the code.
+test "in any weather, no surface is far above a sensor that reads the same as all above it" (
+  seed: u64,
+) {
+  var rng = random.new(seed)
+  for spacing in spacings {
+    var floe = draw_thin_snow(edit rng, spacing, 0.1)
+    change = Celsius.units(rng.between(-80_000, 80_000))
+    for sensor in 0..=floe.surface.units / spacing.units {
+      floe.profile[sensor] = Reading.of(floe.profile[sensor].if_good().map(air => change + air))
+    }
+
+    surface = locate(floe.profile, floe.chain).surface else continue
+    first_below = (surface + 0.04).units / spacing.units + 1
+    samples = readings.good_samples(floe.profile)
+    end = samples.find_where(sample => sample.sensor >= first_below) else continue
+    values = samples[..end + 1].map(sample => Celsius(sample.temperature)).sorted()
+    expect values[end] - values[0] >= 0.3
   }
 }
 
