@@ -99,6 +99,11 @@ pub proof fn same_good_samples(a: [Reading], b: [Reading]) {
 // wrong too.
 pub fn mark_spikes(edit readings: [Reading]) {
   claim every sensor, reading in readings { reading.value() == (old readings)[sensor].value() }
+  claim every sensor, reading in readings {
+    if reading is :stuck(_) or (old readings)[sensor] is :stuck(_) {
+      reading == (old readings)[sensor]
+    }
+  }
 
   for edit reading in readings {
     if reading is :spike(temperature) { reading = :good(temperature) }

@@ -44,10 +44,36 @@ spec fn keeps_values(history: [List<Reading>], profiles: [Profile]) -> Bool {
   history.size == profiles.size and every at, row in history { is_reading_of(row, profiles[at]) }
 }
 
+// While the sensor held this value, one beneath it read at least 1 °C colder. That one is within
+// 0.2 m, or is the first that's past it.
+spec fn has_colder_beneath(profiles: [Profile], chain: Chain, sensor: Int, held: Celsius) -> Bool {
+  any profile in profiles {
+    profile.temperatures.get(sensor) == some(some(held))
+      and any lower, value in profile.temperatures {
+        0 <= (lower - sensor - 1) * chain.spacing.units < 200
+          and value is some(cold)
+          and cold + 1 <= held
+      }
+  }
+}
+
+spec fn spares_the_sea(history: [List<Reading>], profiles: [Profile], chain: Chain) -> Bool {
+  every row in history {
+    every sensor, reading in row {
+      if reading is :stuck(held) and -2.5 <= held <= -1 {
+        has_colder_beneath(profiles, chain, sensor, held)
+      }
+    }
+  }
+}
+
 // Returns each profile's readings. It looks at the whole log, so that a sensor is marked from the
 // profile in which it stuck, and not only from the one that gave it away.
 pub fn screen(profiles: [Profile], chain: Chain, min_repeats: Repeats) -> List<List<Reading>> {
   claim keeps_values(result, profiles)
+
+  // A sensor that reads seawater is only called stuck if there's ice beneath it.
+  claim spares_the_sea(result, profiles, chain)
 
   var history = profiles.map(profile => profile.temperatures.map(value => Reading.of(value)))
 
@@ -57,14 +83,14 @@ pub fn screen(profiles: [Profile], chain: Chain, min_repeats: Repeats) -> List<L
   // This goes from the top down, so that `is_wrong_for_the_sea` can look past stuck sensors.
   for sensor in 0..chain.sensors {
     // Without these, the proof takes a long search.
-    invariant keeps_values(history, profiles)
+    invariant keeps_values(history, profiles) and spares_the_sea(history, profiles, chain)
 
     for hold in holds(history, sensor) {
-      invariant keeps_values(history, profiles)
+      invariant keeps_values(history, profiles) and spares_the_sea(history, profiles, chain)
 
       if hold.profiles.size < min_repeats or not is_stuck(hold, history, chain) { continue }
       for at in hold.profiles {
-        invariant keeps_values(history, profiles)
+        invariant keeps_values(history, profiles) and spares_the_sea(history, profiles, chain)
 
         history[at][sensor] = :stuck(hold.temperature)
       }
@@ -98,6 +124,16 @@ fn holds(history: [List<Reading>], sensor: Size) -> List<Hold> {
 }
 
 fn is_stuck(hold: Hold, history: [List<Reading>], chain: Chain) -> Bool {
+  claim if result and -2.5 <= hold.temperature <= -1 {
+    any at in hold.profiles {
+      at < history.size and any lower, reading in history[at] {
+        0 <= (lower - hold.sensor - 1) * chain.spacing.units < 200
+          and reading is :good(cold)
+          and cold + 1 <= hold.temperature
+      }
+    }
+  }
+
   if is_wrong_for_the_sea(hold, history) { return true }
 
   is_seawater = readings.is_seawater(hold.temperature)
@@ -127,6 +163,15 @@ fn has_moved(side: Spread?, least: Celsius) -> Bool {
 // Finds the nearest sensor in a direction that changed at all during the hold, which looks past the
 // rest of a block that stuck together.
 fn nearest_change(hold: Hold, history: [List<Reading>], direction: Int, reach: Int) -> Spread? {
+  claim if result is some(spread) {
+    any distance in 1..=reach {
+      any at in hold.profiles {
+        history.get(at)?.get(hold.sensor + direction * distance) is some(:good(low))
+          and low == spread.low
+      }
+    }
+  }
+
   for distance in 1..=reach {
     neighbor = hold.sensor + direction * distance
     values = hold.profiles.filter_map(at => history[at][neighbor].if_good())
