@@ -4,6 +4,9 @@
 - **Can snow 0.6 m deep lie on ice that's almost as warm as the sea?** One profile can't tell that
   from the bottom of the ice passing for its top, so the top is left empty in both cases. The rule is
   under Boundaries.
+- **Should a sensor that looks like a spike be able to show that its neighbor is stuck?** Today it
+  can't, so that an erratic sensor doesn't condemn steady ones. But three that stick at 0 °C, with
+  just one sensor of ice beneath them, make that one look like a spike, and so aren't found.
 
 ## Rules that must always hold
 1. A missing or damaged line never shifts a reading to the wrong depth.
@@ -30,6 +33,7 @@
 **Sensors**
 - A sensor that repeats its value is stuck if the nearest sensor that changed, above or below it,
   moved by 0.5 °C meanwhile. If the ice beneath it was steady, the one above has to move by 2 °C.
+  A spike doesn't count as a change.
 - From -2.5 to 0.5 °C, where freezing or melting can hold a sensor still, only colder ice changing
   beneath it counts. So one that sticks at the sea's temperature is found only if it's frozen in.
 - A sensor in the sea is stuck if it holds a value that's 1 °C from the seawater above it.

@@ -45,3 +45,8 @@ test "the step across a missing line isn't a spike" {
 }
 
 test "any values can be screened" (values: List<Celsius?>) { _ = spikes(values) }
+
+test "a spike is more than 0.5 °C out" {
+  expect spikes([-9, -9, -9, each(-9.5, -8.5), -9, -9, -9]).is_empty()
+  expect spikes([-9, -9, -9, each(-9.51, -8.49), -9, -9, -9]) == [3]
+}

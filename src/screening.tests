@@ -99,3 +99,72 @@ test "screening changes no value" (values: [[Celsius?; 20]; 10]) {
     for sensor, reading in row { expect reading.value() == values[day][sensor] }
   }
 }
+
+// Screens six profiles of a short chain, and returns the first.
+fn first_of_six(values_on: fn(Int) -> List<Celsius>) -> List<Reading> {
+  profiles = List.filled_by(6, day => Profile {
+    time: Moment.epoch() + 24h * day,
+    first_record: day,
+    end_record: day + 1,
+    temperatures: values_on(day).map(value => some(value)),
+  })
+
+  sensors = profiles[0].temperatures.size
+  screen(profiles, Chain { sensors, per_line: sensors, spacing: 0.1 }, 6)[0]
+}
+
+// A sensor holds its value on a slope, while those above and below it swing by the given amounts.
+fn is_stuck_between(held: Celsius, step: Celsius, above: Celsius, below: Celsius) -> Bool {
+  row = first_of_six(day => [
+    held - step + above * (day % 2),
+    held,
+    held + step + below * (day % 2),
+  ])
+  row[1] is :stuck(_)
+}
+
+test is_stuck_between {
+  // Either neighbor has to move by 0.5 °C.
+  -15, 5, 0, 0.5     => true
+  -15, 5, 0.5, 0.25  => true
+  -15, 5, 0.49, 0.49 => false
+  // Over steady ice, the one above has to move by 2 °C.
+  -15, 5, 2, 0.24    => true
+  -15, 5, 1.99, 0.24 => false
+  // From -2.5 to 0.5 °C the one above doesn't count, and the one below has to be 1 °C colder.
+  -2.51, -5, 3, 0    => true
+  -2.5, -5, 3, 0     => false
+  0.5, -5, 3, 0      => false
+  0.51, -5, 3, 0     => true
+  0, -1, 0, 0.5      => true
+  0, -0.99, 0, 0.5   => false
+}
+
+test "a sensor in the sea is stuck if it's mostly 1 °C from three that read seawater above it" {
+  expect first_of_six(_ => [-1.8, -1.8, -1.8, -0.8])[3] is :stuck(_)
+  expect first_of_six(_ => [-1.8, -1.8, -1.8, -0.81])[3] is not :stuck(_)
+  expect first_of_six(_ => [-2.6, -1.8, -1.8, -0.8])[3] is not :stuck(_)
+
+  days = each(3, 4)
+  row = first_of_six(day => [-1.8, -1.8, if day < days { -1.8 } else { -1.7 }, -0.8])
+  expect (row[3] is :stuck(_)) == (days == 4)
+}
+
+test "whatever a block sticks at, the other sensors are judged as if it were missing" {
+  first = each(0..18)
+  wrong: Celsius = each(0.0, -45.0, 12.5, 85.0)
+  failed = screened((_, sensor, real) => if first <= sensor < first + 3 { wrong } else { real })
+  absent = screened((_, sensor, real) => if first <= sensor < first + 3 { none } else { real })
+
+  // At 0 °C it could be meltwater, unless good ice changes beneath it or seawater lies above it.
+  // The last sensor in the ice is no witness, since the block makes it look like a spike.
+  if wrong == 0 and 9 <= first < 16 {
+    expect failed.all(row => with_status(row, "stuck").is_empty())
+    expect failed.all(row => with_status(row, "spike") == if first == 9 { [12] } else { [] })
+    return
+  }
+
+  for day, row in failed {
+    expect row.map(reading => reading.if_good()) == absent[day].map(reading => reading.if_good())
+  }
+}
