@@ -42,10 +42,12 @@ test "missing and failed sensors are marked" {
 }
 
 // Air, snow and ice at 0.1 m spacing, with the sea from the sensor `bottom` on.
-fn winter_at(at_hour: Int, bottom: Int) -> Record {
+fn winter_at(at_hour: Int, bottom: Int, surface: Int = 3, top: Int = 6) -> Record {
   values = List<chain.Celsius?>.filled_by(30, sensor => {
     chain.Celsius.units(
-      -18_000 - 10_000 * (bottom - sensor).clamp(0, bottom - 6) - 70_000 * (6 - sensor).clamp(0, 3)
+      -18_000
+        - 10_000 * (bottom - sensor).clamp(0, bottom - top)
+        - 70_000 * (top - sensor).clamp(0, top - surface)
     )
   })
 
@@ -58,4 +60,20 @@ test "a bottom that jumps is marked, and is still reported" {
   expect rows.map(row => row.boundaries.ice()) == [1.4, 1.4, 0.8, 1.4]
   expect rows.map(row => row.marks.any(mark => mark == :ice_bottom_jump))
     == [false, false, true, false]
+}
+
+test "a jump is marked for the boundary that jumped, and no other" {
+  (stray, mark) = each(
+    (winter_at(12, 20, surface: 2), Mark.surface_jump),
+    (winter_at(12, 20, top: 7), Mark.ice_top_jump),
+  )
+  log = [winter_at(0, 20), winter_at(6, 20), stray, winter_at(18, 20)]
+  rows = survey(log, Chain { sensors: 30, per_line: 30, spacing: 0.1 }, 6)
+  expect rows[2].marks == [:no_position, mark]
+}
+
+test "an unknown thickness is put down to uniform temperatures if they span less than 4 °C" {
+  log = reading_at(0, -5.99) + reading_at(1, -6)
+  expect rows_with(:uniform, log) == [true, false]
+  expect rows_with(:unclear, log) == [false, true]
 }

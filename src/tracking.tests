@@ -29,3 +29,24 @@ test "the ice may have melted during a summer in which it wasn't seen" {
 }
 
 test "two sightings can't overrule a third" { expect jumps(6h, [2.0, 1.0, 2.0]).is_empty() }
+
+test "two depths agree within 6 cm, plus 2 cm for each day between them" {
+  expect jumps(0s, [2.0, 2.0, 2.0, 2.0, each(1.94, 2.06)]).is_empty()
+  expect jumps(0s, [2.0, 2.0, 2.0, 2.0, each(1.939, 2.061)]) == [4]
+  expect not is_jump_after(48h, 2.1) and is_jump_after(48h, 2.101)
+}
+
+// Three sightings at 2 m are followed by one at `depth`.
+fn is_jump_after(elapsed: Duration, depth: Meters) -> Bool {
+  earlier = List.filled(3, Sighting { time: Moment.epoch(), depth: 2.0 })
+  find_jumps(earlier + [Sighting { time: Moment.epoch() + elapsed, depth }])[3]
+}
+
+test "only the sightings within five days get a say" {
+  expect is_jump_after(120h, 1.0) and not is_jump_after(121h, 1.0)
+}
+
+test "a jump has to be outvoted by more than two to one" {
+  expect jumps(0s, [1.0, 1.0, 2.0, 2.0, 2.0, 2.0]).is_empty()
+  expect jumps(0s, [1.0, 1.0, 2.0, 2.0, 2.0, 2.0, 2.0]) == [0, 1]
+}
