@@ -83,3 +83,23 @@ test "a summer profile shows nothing" {
   expect found(through([(0.6, 0.2), (2.15, -1.6)])) == "? ? ?"
   expect found(through([(0.0, -1.8)])[..each(0, 1, 2, 151)]) == "? ? ?"
 }
+
+test "snow has to slope by 8 °C/m" {
+  expect found(through([(0.4, -8.24), (0.8, -5.0), (2.3, -1.8)])) == "0.40 0.80 2.30"
+  expect found(through([(0.4, -8.16), (0.8, -5.0), (2.3, -1.8)])) == "? ? 2.30"
+}
+
+test "ice has to slope by 2 °C/m" {
+  expect found(through([(0.4, -10.0), (0.6, -3.9), (1.6, -1.8)])) == "0.40 0.60 1.60"
+  expect found(through([(0.4, -10.0), (0.6, -3.7), (1.6, -1.8)])) == "0.40 ? ?"
+}
+
+test "bare ice has to be 0.6 m thick" {
+  expect found(through([(0.4, -15.0), (1.04, -1.8)])) == "0.40 0.40 1.04"
+  expect found(through([(0.4, -15.0), (0.98, -1.8)])) == "0.40 ? ?"
+}
+
+test "the bottom is only found over seawater, from -2.5 to -1 °C" {
+  expect found(through(winter[..2] + [(2.15, each(-2.49, -1.01))])) == "0.41 0.63 2.15"
+  expect found(through(winter[..2] + [(2.15, each(-2.51, -0.99))])) == "0.41 0.63 ?"
+}
