@@ -71,6 +71,18 @@ test "prints thicknesses in winter, and leaves them empty in summer" with scenar
   })
 }
 
+test "a spike and a value out of range are both rejected, and printed as they were" with scenarios {
+  input = "T,{noon},1,-9,-9,-5,-9,-9,85;\n"
+  six = "--sensors 6 --per-line 6 --spacing 0.1"
+  with_tool(() => {
+    expect run_command(six, input: input).stdout
+      == report.summary_header + "1,{noon},,,,,,,,,,,3 6,uniform bad_sensors no_position\n"
+    lines = run_command("{six} --temperatures", input: input).stdout.lines().map(line => copy line)
+    expect lines[3] == "1,{noon},3,0.200,-5,spike"
+    expect lines[6] == "1,{noon},6,0.500,85,out_of_range"
+  })
+}
+
 test "a missing file or a wrong option exits with 2" with scenarios {
   with_tool(() => {
     expect run_command("{three} x")

@@ -34,7 +34,9 @@ test "a damaged line is refused whole" {
     "T,{noon},1,1,{each("nan", "1.23456", "-", "99999999999999999999")};"
   ) fails :bad_temperature
   expect read_line("T,2026-02-30T00:00:00Z,1,1,2;") fails :bad_time
-  expect read_line("P,{noon},{each("90.1,0", "80,181", "80,")};") fails :bad_position
+  expect read_line(
+    "P,{noon},{each("90.1,0", "-90.1,0", "80,181", "80,-181", "80,", "N,0")};"
+  ) fails :bad_position
   expect read_line(each("T;", "P,{noon},80;")) fails :field_count
   expect read_line("X,{noon};") fails :unknown_kind
   expect read_line("R;{each("", "\r")}T,{noon},1,1,2;") fails :run_together

@@ -31,5 +31,11 @@ expect_text err 'skipped line 2'
 expect_exit 2 "$PROGRAM" $chain missing
 expect_text err 'no such file or folder'
 
+# Lost output outranks the damaged line.
+if [ -w /dev/full ]; then
+  expect_exit 3 sh -c '"$@" > /dev/full' sh "$PROGRAM" $chain log
+  expect_text err 'output was lost'
+fi
+
 expect_exit 0 "$PROGRAM" --help
 expect_text out usage
