@@ -82,18 +82,12 @@ pub fn screen(profiles: [Profile], chain: Chain, min_repeats: Repeats) -> List<L
 
   // This goes from the top down, so that `is_wrong_for_the_sea` can look past stuck sensors.
   for sensor in 0..chain.sensors {
-    // Without these, the proof takes a long search.
+    // Marking a sensor changes no value, and spares the sea.
     invariant keeps_values(history, profiles) and spares_the_sea(history, profiles, chain)
 
     for hold in holds(history, sensor) {
-      invariant keeps_values(history, profiles) and spares_the_sea(history, profiles, chain)
-
       if hold.profiles.size < min_repeats or not is_stuck(hold, history, chain) { continue }
-      for at in hold.profiles {
-        invariant keeps_values(history, profiles) and spares_the_sea(history, profiles, chain)
-
-        history[at][sensor] = :stuck(hold.temperature)
-      }
+      for at in hold.profiles { history[at][sensor] = :stuck(hold.temperature) }
     }
   }
 
