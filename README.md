@@ -38,7 +38,9 @@ Times are RFC 3339. The closing `;` shows that a line wasn't cut short.
 
 The log has no boot counter or checksum, so a restart record that vanishes without trace isn't
 noticed. If the next reading has the very same time and none of the same parts, the two are joined.
-Nor is a digit noticed that's changed to another in a part number.
+That includes one that ends up in a comment, or whose `R` is changed to `T`, `P` or `#`. Nor is a digit
+noticed that's changed to another in a part number. A line that runs on from a restart that was cut
+short may be taken for more of its fields, and then isn't reported.
 
 ## The rows
 
@@ -72,21 +74,46 @@ nearest sensor on each side. If it's taken for bare ice, the ice can be two spac
 ## What's proved, and what isn't
 
 **Proved, for every input:**
-- A line's place on the chain comes from its own part number, and it's accepted only if it has just
-  the right number of values. In a profile, each sensor has the value from the line that covers it,
-  or none if there's no such line. So a missing line shifts nothing.
-- No profile spans a restart record, or has parts with different times.
-- Every part that was read is in exactly one profile.
+- A part's time, its place on the chain and each of its values come from their own fields of its
+  line, which has to end in `;` and have just the right number of values. In a profile, each sensor
+  has the value from the line that covers it, or none if there's no such line. So a missing line
+  shifts nothing.
+- A line with an `R` in it becomes a restart record, whole or damaged. So does a damaged line that
+  doesn't begin with `T,` or `P,`. Blank lines and comments add nothing.
+- No profile spans a restart record, or has parts with different times. One only ends at a restart,
+  at a part that has another time or contradicts it, or with the log.
+- Every part that was read is in exactly one profile, and each profile gets one row, in order. There
+  each sensor still has its own value and place, however it was judged.
+- A row's depths come from its own good readings alone, so none is carried over. What a stuck or
+  rejected sensor reads makes no difference to them. Which readings are good does depend on the
+  whole log, and on the values of failed neighbors.
+- A sensor that reads seawater is only called stuck if, while it held that value, one beneath it read
+  at least 1 °C colder. That one is within 0.2 m, rounded up to whole spacings.
 
 **Checked on every profile, by a check that's proved.** What fails is left unknown:
+- If the good readings span less than 2.5 °C, or none is colder than -2.5 °C, both thicknesses are
+  unknown. That covers a summer profile, however warm the air is.
 - A boundary has a good sensor within 0.1 m on each side, and two within 0.3 m that differ by
-  0.5 °C. On a coarse chain, both distances stretch to two spacings. So if all the good readings are
-  less than 0.5 °C apart, both thicknesses are unknown.
-- No thickness is negative.
+  0.5 °C. On a coarse chain, both distances stretch to two spacings.
+- No thickness is negative, and the surface is above the bottom.
+- No surface has a sensor that's plainly in the air below it, and no top of the ice has one that's
+  plainly in the ice above it, by the allowances in NOTES.md. This check empties no other depth,
+  except a top of the ice that's at an emptied surface, and it moves none. "Plainly" is judged by the
+  fitted lines and the air's mean, which are only tested, and before a depth is rounded to 1 mm.
 
-**Only tested:** reading the text of a line, noticing a restart in a damaged line, that a reading's
-parts do get joined, finding failed sensors, finding the boundaries at all and in the right place,
-emptying one that has a sensor on its wrong side, the marks and the CSV.
+The proofs begin with one line's bytes and end with the rows, before they're printed. They take
+Stet's own reading of a number or a time as right, and say nothing of a run that crashes.
+
+**Only tested:**
+- Passing each line to the reader, and writing the CSV. The whole command is compared with a model,
+  on drawn logs with restarts and with lost, cut and repeated lines.
+- That a sound line is accepted and isn't taken for a restart, and everything about positions.
+- Finding failed sensors, and the marks.
+- Finding the boundaries at all and in the right place, and telling the bottom of the ice from its
+  top. On drawn profiles of thin snow and bare ice, a sensor may be 1 cm on the wrong side of a
+  boundary. It may be further only if it matches both layers, and then 2 cm, or 4 cm with noise, or
+  5 cm on bare ice under warmer air. On a coarse chain with heavy noise, the test only asks that the
+  top of the ice isn't 0.5 m too low.
 
 It has been tried on simulated ice only. In five simulated years with noise, lost lines and failing
 sensors, the ice's thickness was known in 42% to 91% of winter profiles. Boundaries without a jump
