@@ -37,8 +37,8 @@ prints every row. 2 means a wrong option or a file that can't be read, and 3 tha
 Times are RFC 3339. The closing `;` shows that a line wasn't cut short.
 
 The log has no boot counter or checksum, so a restart record that vanishes without trace isn't
-noticed. If the next reading has the very same time and none of the same parts, the two are joined.
-That includes one that ends up in a comment, or whose `R` is changed to `T`, `P` or `#`. Nor is a digit
+noticed, and nor is one that ends up in a comment, or whose `R` is changed to `T`, `P` or `#`. If the
+next reading has the very same time and none of the same parts, the two are joined. Nor is a digit
 noticed that's changed to another in a part number. A line that runs on from a restart that was cut
 short may be taken for more of its fields, and then isn't reported.
 
