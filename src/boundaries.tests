@@ -312,3 +312,11 @@ test "a sensor from the snow in the air's line doesn't hide that one below the s
   found = locate_values(air + [-15.64, -11.86, -9.73, -7.6, -5.47, -3.34, -1.8, -1.8], 0.2)
   expect found == Boundaries { surface: none, ice_top: none, ice_bottom: 1.945 }
 }
+
+test "deep snow on ice that's as warm as the sea isn't thin snow on thin ice" {
+  // The snow runs from 0.15 to 0.7 m, and its slope eases all the way. The ice can't be seen.
+  snow: List<Celsius> = [-5.38, -4.5, -3.88, -3.44, -3.06, -2.75, -2.56, -2.31, -2.12, -2, -1.81]
+  ice = List<Celsius>.filled(8, -1.75)
+  found = locate_values(List<Celsius>.filled(4, -6.44) + snow + [-1.81] + ice, 0.05)
+  expect found.ice_top is none and found.ice_bottom is none
+}
