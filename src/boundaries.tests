@@ -320,3 +320,27 @@ test "deep snow on ice that's as warm as the sea isn't thin snow on thin ice" {
   found = locate_values(List<Celsius>.filled(4, -6.44) + snow + [-1.81] + ice, 0.05)
   expect found.ice_top is none and found.ice_bottom is none
 }
+
+// From the air to the sea, the slope eases from `gentle + extra` toward `gentle`, in °C/m. It
+// changes by less than threefold in any 0.2 m.
+fn draw_curve(edit rng: random.Rng, spacing: chain.Spacing) -> List<Celsius> {
+  (surface, thickness) = (0.3 + 0.2 * rng.float(), 0.4 + 1.6 * rng.float())
+  (gentle, extra) = (1.0 + 2.0 * rng.float(), 10.0 + 20.0 * rng.float())
+  easing = 0.19 + 0.1 * rng.float()
+  List.filled_by(3000 / spacing.units, sensor => {
+    depth = (F64(sensor * spacing.units) / 1000.0 - surface).clamp(0.0, thickness)
+    curve = (-depth / easing).exp() - (-thickness / easing).exp()
+    chill = gentle * (thickness - depth) + extra * easing * curve
+    Celsius.from_float(-1.8 - chill, :half_even) else panic("it's a few tens of degrees at most")
+  })
+}
+
+test "a slope that eases smoothly has no top of the ice part of the way down" (seed: u64) {
+  var rng = random.new(seed)
+  for spacing in spacings[..4] {
+    for _ in 0..5 {
+      found = locate_values(draw_curve(edit rng, spacing), spacing)
+      expect found.ice_top is none or found.ice_top == found.surface
+    }
+  }
+}
