@@ -45,6 +45,8 @@
 **Boundaries**
 - Seawater is from -2.5 to -1 °C. Under fresher or warmer water, the bottom is unknown.
 - Snow has to slope by 8 °C/m and ice by 2 °C/m, and the steep side of a bend has to span about 1 °C.
+- The top of the ice has to be a corner, and not a curve: the slope changes threefold between the last
+  0.1 m of the snow's line and the first 0.1 m of the ice's, or two sensors of each on a coarse chain.
 - The top of the ice is only found while heat flows upward. The good readings have to span 2.5 °C,
   and one has to be colder than -2.5 °C. Otherwise both thicknesses are unknown.
 - If no top of the ice is seen, a sloping layer under 0.6 m thick gives no bottom either, since it

@@ -22,6 +22,9 @@ pub data Bend { index: Size, depth: F64, upper: Segment, lower: Segment }
 // At a boundary, one side is at least this many times as steep as the other.
 const least_slope_ratio = 3.0
 
+// At the top of the ice, that also holds for just this many meters of each side.
+const corner_reach = 0.1
+
 const least_ice_slope = 2.0
 const least_snow_slope = 8.0
 
@@ -60,7 +63,9 @@ pub fn propose(points: [Point], spacing: F64) -> Proposal {
   first = surface.map(bend => bend.index + 1) else 0
   end = bottom.map(bend => bend.index + 1) else lines.size
   ice_top = bends.last_where(bend => {
-    first <= bend.index < end - 1 and is_ice_top(bend, lines[bend.index + 1..end])
+    first <= bend.index < end - 1
+      and is_ice_top(bend, lines[bend.index + 1..end])
+      and is_corner(bend, points, spacing)
   })
 
   var proposal = Proposal {
@@ -186,6 +191,19 @@ fn is_ice_top(bend: Bend, ice: [Segment]) -> Bool {
     and bend.lower.slope >= least_ice_slope
     and (ice.size == 1 or ice[1].top - bend.lower.top >= least_ice_line)
     and ice.all(line => rise(line) < least_rise or line.slope.abs() * 2.0 <= bend.upper.slope.abs())
+}
+
+// Two long lines through a smooth curve can differ threefold too, but not where they meet.
+fn is_corner(bend: Bend, points: [Point], spacing: F64) -> Bool {
+  steps = (corner_reach / spacing).round().to_int() else panic("the spacing is at least 1 mm")
+  count = max(steps + 1, 2)
+  snow = segments.fit_line(points_on(bend.upper, points).last_items(count))
+  ice = segments.fit_line(points_on(bend.lower, points).first_items(count))
+  snow.slope >= least_slope_ratio * ice.slope
+}
+
+fn points_on(line: Segment, points: [Point]) -> List<Point> {
+  points.filter(point => line.top <= point.depth <= line.bottom)
 }
 
 fn is_ice_bottom(bend: Bend, points: [Point]) -> Bool {

@@ -54,7 +54,8 @@ fn best_starts(points: [Point], penalty: F64) -> List<Size> {
   starts
 }
 
-fn fit_line(points: [Point]) -> Segment {
+// It needs at least two points.
+pub fn fit_line(points: [Point]) -> Segment {
   var sums = Sums {}
   for point in points { sums.add(point) }
   slope = sums.covariance() / sums.depth_variance()
