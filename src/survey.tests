@@ -77,3 +77,8 @@ test "an unknown thickness is put down to uniform temperatures if they span less
   expect rows_with(:uniform, log) == [true, false]
   expect rows_with(:unclear, log) == [false, true]
 }
+
+test "a chain that has frozen is still marked after a lost line" {
+  log = reading_at(0, -5) + reading_at(1, -5)[..1] + reading_at(2, -5)
+  expect rows_with(:unchanged, log) == [false, true, true]
+}
