@@ -82,3 +82,31 @@ test "a chain that has frozen is still marked after a lost line" {
   log = reading_at(0, -5) + reading_at(1, -5)[..1] + reading_at(2, -5)
   expect rows_with(:unchanged, log) == [false, true, true]
 }
+
+type Sensor = Int where 0 <= it < 30
+
+// In each hour the whole chain cools, or else it stands still and one sensor may have a mishap.
+type Hour = cooled | still | lost(Sensor) | out_of_range(Sensor) | spike(Sensor)
+type Hours = List<Hour> where it.size <= 5
+
+test "whatever is lost or rejected, a row is unchanged just when the chain stood still" (
+  hours: Hours,
+) {
+  var log: List<Record> = [winter_at(0, 20)], chill: Celsius = 0
+  for index, event in hours {
+    if event is :cooled { chill += 0.0625 }
+    :part(part) = winter_at(index + 1, 20) else panic("it's a part")
+    var values = part.values.map(value => value.map(real => real - chill))
+    match event {
+      :cooled | :still => {}
+      :lost(sensor) => values[sensor] = none
+      :out_of_range(sensor) => values[sensor] = 85
+      :spike(sensor) => values[sensor] = 20
+    }
+
+    log.push(:part(records.Part { ..part, values }))
+  }
+
+  rows = survey(log, Chain { sensors: 30, per_line: 30, spacing: 0.1 }, 6)
+  expect rows[1..].map(row => row.marks.has(:unchanged)) == hours.map(event => event is not :cooled)
+}
