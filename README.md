@@ -58,7 +58,7 @@ from 1 at the top, as in `3 17..24`. A rejected sensor gave a spike, or a value 
 | `bad_sensors` | Some are stuck or rejected, and were left out. |
 | `restart` | The logger restarted, or may have, since the row before. |
 | `clock` | The time isn't later than the row before's. |
-| `unchanged` | Every value equals the row before's, so the whole chain may be stuck. |
+| `unchanged` | Every good reading equals that sensor's last good one, so the whole chain may be stuck. |
 | `no_position`, `old_position` | The log has no position, or this one is more than a day off. |
 | `surface_jump`, `ice_top_jump`, `ice_bottom_jump` | That depth disagrees with most of those within five days. Don't rely on it, or on its thickness. |
 

@@ -2,7 +2,7 @@
 import ./assembly { Profile }
 import ./boundaries { Boundaries }
 import ./chain { Celsius, Chain, Meters }
-import ./readings { Reading }
+import ./readings { Reading, Temperature }
 import ./records { Fix, Record }
 import ./screening { Repeats }
 import ./tracking { Sighting, time_apart }
@@ -56,7 +56,7 @@ pub fn survey(log: [Record], chain: Chain, min_repeats: Repeats) -> List<Row> {
   history = screening.screen(profiles, chain, min_repeats)
   fixes = find_fixes(log)
 
-  var rows = List<Row>()
+  var rows = List<Row>(), latest = List<Temperature?>.filled(chain.sensors, none)
   for index, screened in take history {
     profile = profiles[index]
     fix = nearest_fix(fixes, profile)
@@ -64,6 +64,7 @@ pub fn survey(log: [Record], chain: Chain, min_repeats: Repeats) -> List<Row> {
     marks = boundary_marks(found, screened)
       + sensor_marks(screened)
       + logger_marks(log, profiles, index)
+      + change_marks(screened, edit latest)
       + fix_marks(fix, profile.time)
     rows.push(Row { time: profile.time, fix, readings: screened, boundaries: found, marks })
   }
@@ -133,14 +134,18 @@ fn logger_marks(log: [Record], profiles: [Profile], index: Size) -> List<Mark> {
 
   var marks = List<Mark>()
   if since_previous.any(record => record is :restart) { marks.push(:restart) }
-  if previous is some(before) {
-    if profile.time <= before.time { marks.push(:clock) }
-
-    // When the whole chain freezes, no sensor is left to show that the others are stuck.
-    if profile.temperatures == before.temperatures { marks.push(:unchanged) }
-  }
-
+  if previous is some(before) and profile.time <= before.time { marks.push(:clock) }
   marks
+}
+
+// When the whole chain freezes, no sensor is left to show that the others are stuck. Each is
+// compared with its own latest good reading, so that a lost line or a spike doesn't pass for a
+// change.
+fn change_marks(screened: [Reading], edit latest: [Temperature?]) -> List<Mark> {
+  samples = readings.good_samples(screened)
+  has_changed = samples.any(sample => latest[sample.sensor] != sample.temperature)
+  for sample in samples { latest[sample.sensor] = sample.temperature }
+  if has_changed or samples.is_empty() { [] } else { [:unchanged] }
 }
 
 fn fix_marks(fix: Fix?, taken_at: Moment) -> List<Mark> {
