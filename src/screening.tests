@@ -168,3 +168,10 @@ test "whatever a block sticks at, the other sensors are judged as if it were mis
     expect row.map(reading => reading.if_good()) == absent[day].map(reading => reading.if_good())
   }
 }
+
+test "sensors that fail in the sea don't condemn the steady ones above them" {
+  history = screened((day, sensor, real) => if sensor >= 17 and day >= 3 { -45.0 } else { real })
+  for day, row in history {
+    expect with_status(row, "stuck") == if day >= 3 { [17, 18, 19] } else { [] }
+  }
+}
