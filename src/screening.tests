@@ -175,3 +175,19 @@ test "sensors that fail in the sea don't condemn the steady ones above them" {
     expect with_status(row, "stuck") == if day >= 3 { [17, 18, 19] } else { [] }
   }
 }
+
+test "whenever a block fails or recovers, no healthy sensor is called stuck" {
+  first = each(0..18)
+  wrong: Celsius = each(0.0, -45.0, 12.5)
+  (failure, recovery) = each((3, 10), (0, 7), (2, 8))
+  is_calm = each(false, true)
+  history = screened((day, sensor, real) => {
+    if first <= sensor < first + 3 and failure <= day < recovery { return wrong }
+    if is_calm { true_temperature(0, sensor) } else { real }
+  })
+
+  for day, row in history {
+    expect with_status(row, "stuck")
+      .all(sensor => first <= sensor < first + 3 and failure <= day < recovery)
+  }
+}
