@@ -80,6 +80,8 @@ pub fn screen(profiles: [Profile], chain: Chain, min_repeats: Repeats) -> List<L
   // Spikes are marked first so that they can't count against a neighbor.
   for edit row in history { readings.mark_spikes(edit row) }
 
+  for sensor in 0..chain.sensors { set_aside_sudden_holds(edit history, sensor, min_repeats) }
+
   // This goes from the top down, so that `is_wrong_for_the_sea` can look past stuck sensors.
   for sensor in 0..chain.sensors {
     // Marking a sensor changes no value, and spares the sea.
@@ -95,6 +97,23 @@ pub fn screen(profiles: [Profile], chain: Chain, min_repeats: Repeats) -> List<L
   for edit row in history { readings.mark_spikes(edit row) }
 
   history
+}
+
+// A sensor that jumps to a value and holds it, or holds one and jumps away, may have failed. Until
+// it's judged, it's treated as a spike, so that its jump can't count against a steady neighbor. One
+// that holds seawater is kept, since it shows where the sea is.
+fn set_aside_sudden_holds(edit history: [List<Reading>], sensor: Size, min_repeats: Repeats) {
+  found = holds(history, sensor)
+  for index, hold in found {
+    if hold.profiles.size < min_repeats or readings.is_seawater(hold.temperature) { continue }
+
+    is_sudden = found[max(index - 1, 0)..min(index + 2, found.size)].any(
+      other => (Celsius(other.temperature) - hold.temperature).abs() >= telling_move
+    )
+    if is_sudden {
+      for at in hold.profiles { history[at][sensor] = :spike(hold.temperature) }
+    }
+  }
 }
 
 fn holds(history: [List<Reading>], sensor: Size) -> List<Hold> {
