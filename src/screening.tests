@@ -191,3 +191,11 @@ test "whenever a block fails or recovers, no healthy sensor is called stuck" {
       .all(sensor => first <= sensor < first + 3 and failure <= day < recovery)
   }
 }
+
+test "ice that doesn't move at all isn't stuck because the snow on it moved" {
+  history = screened((day, sensor, _) => {
+    true_temperature(0, sensor) - Celsius.units(if sensor < 5 { day * 1000 } else { 0 })
+  })
+
+  expect with_status(history[0], "stuck").is_empty()
+}
