@@ -199,3 +199,28 @@ test "ice that doesn't move at all isn't stuck because the snow on it moved" {
 
   expect with_status(history[0], "stuck").is_empty()
 }
+
+// The air and the snow swing by less than 2 °C, and any few sensors beneath them flicker by 1/16
+// °C.
+type Swing = Celsius where 0 <= it < 2
+type Flickering = List<u8> where it.size <= 3
+
+test "no sensor in steady ice is stuck, whichever of them flicker" (
+  swing: Swing,
+  flickering: Flickering,
+) {
+  history = screened((day, sensor, _) => {
+    flicker: Celsius = if flickering.any(pick => 6 + Int(pick) % 14 == sensor) { 0.0625 } else { 0 }
+    true_temperature(0, sensor) + (if sensor < 5 { Celsius(swing) } else { flicker }) * (day % 2)
+  })
+
+  expect history.all(row => with_status(row, "stuck").is_empty())
+}
+
+// Sparing every steady sensor would pass that test.
+test "a block at the bottom of the ice that's stuck at a wrong value is still found" {
+  first = each(10..13)
+  wrong: Celsius = each(-45.0, -12.0, 12.5)
+  history = screened((_, sensor, real) => if first <= sensor < first + 3 { wrong } else { real })
+  expect history.all(row => with_status(row, "stuck") == [first, first + 1, first + 2])
+}
