@@ -16,6 +16,9 @@ const telling_move: Celsius = 0.5
 const steady_move: Celsius = 0.25
 const snow_move: Celsius = 2
 
+// Ice that's steady is no steeper than this, which is 30 °C/m.
+const steepest_ice_per_mm: Celsius = 0.03
+
 // A held value is out of place if it's this far from its surroundings.
 const telling_step: Celsius = 1
 
@@ -161,12 +164,47 @@ fn is_stuck(hold: Hold, history: [List<Reading>], chain: Chain) -> Bool {
       and spread.low + telling_step <= hold.temperature
   }
 
-  above = nearest_change(hold, history, -1, hold.sensor)
-  is_on_steady_ice = below is some(spread)
-    and spread.high < readings.coldest_seawater
-    and not has_moved(below, steady_move)
-  has_moved(below, telling_move)
-    or has_moved(above, if is_on_steady_ice { snow_move } else { telling_move })
+  if has_moved(below, telling_move) { return true }
+
+  above = nearest_change(hold, history, -1, reach_above(hold, history))
+  has_moved(above, snow_move)
+    or (has_moved(above, telling_move) and not is_on_steady_ice(hold, below, history, chain))
+}
+
+// The sensors above have been judged already. So if one is mostly trusted and didn't change either,
+// what happened further up doesn't count. One in the sea is passed over, since it never changes.
+fn reach_above(hold: Hold, history: [List<Reading>]) -> Int {
+  for distance in 1..=hold.sensor {
+    trusted = hold.profiles.count(at => {
+      history[at][hold.sensor - distance] is :good(value) and not readings.is_seawater(value)
+    })
+
+    if trusted * 2 > hold.profiles.size { return distance }
+  }
+
+  hold.sensor
+}
+
+fn is_on_steady_ice(hold: Hold, below: Spread?, history: [List<Reading>], chain: Chain) -> Bool {
+  if has_moved(below, steady_move) { return false }
+  if below is some(spread) and spread.high < readings.coldest_seawater { return true }
+
+  // No ice changed at all, so only its shape tells it from a block that's stuck at a wrong value.
+  hold.profiles.any(at => is_ice_down_to_the_sea(history[at][hold.sensor + 1..], chain))
+}
+
+fn is_ice_down_to_the_sea(beneath: [Reading], chain: Chain) -> Bool {
+  samples = readings.good_samples(beneath)
+  sea = samples.find_where(sample => sample.temperature >= readings.coldest_seawater)
+    else return false
+  for at in 0..sea {
+    (upper, lower) = (samples[at], samples[at + 1])
+    limit =
+      max(telling_step, steepest_ice_per_mm * chain.depth_of(lower.sensor - upper.sensor).units)
+    if (Celsius(lower.temperature) - upper.temperature).abs() > limit { return false }
+  }
+
+  sea > 0
 }
 
 fn has_moved(side: Spread?, least: Celsius) -> Bool {
