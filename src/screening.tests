@@ -224,3 +224,8 @@ test "a block at the bottom of the ice that's stuck at a wrong value is still fo
   history = screened((_, sensor, real) => if first <= sensor < first + 3 { wrong } else { real })
   expect history.all(row => with_status(row, "stuck") == [first, first + 1, first + 2])
 }
+
+test "wet snow isn't stuck because the air above it is as warm as the sea" {
+  row = first_of_six(_ => [-1.8, -1.8, -1.8, 0, 0, -0.3, -0.6, -0.9, -1.2, -1.5, -1.8, -1.8])
+  expect with_status(row, "stuck").is_empty()
+}
