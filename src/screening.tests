@@ -229,3 +229,12 @@ test "wet snow isn't stuck because the air above it is as warm as the sea" {
   row = first_of_six(_ => [-1.8, -1.8, -1.8, 0, 0, -0.3, -0.6, -0.9, -1.2, -1.5, -1.8, -1.8])
   expect with_status(row, "stuck").is_empty()
 }
+
+test "whatever the air reads, no sensor is stuck on a chain where nothing moves" {
+  air = Celsius.units(2500 * each(-16..=4))
+  scatter: Celsius = each(0.0, 0.2)
+  ice_top: Celsius = each(0.0, -0.5, -4.0, -8.0)
+  ice = List<Celsius>.filled_by(12, at => ice_top + ((-1.8 - ice_top) * at).div(12, :down))
+  row = first_of_six(_ => [air + scatter, air - scatter, air, air, air] + ice + [-1.8, -1.8, -1.8])
+  expect with_status(row, "stuck").is_empty()
+}
