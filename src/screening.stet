@@ -111,7 +111,7 @@ fn set_aside_sudden_holds(edit history: [List<Reading>], sensor: Size, min_repea
     if hold.profiles.size < min_repeats or readings.is_seawater(hold.temperature) { continue }
 
     is_sudden = found[max(index - 1, 0)..min(index + 2, found.size)].any(
-      other => (Celsius(other.temperature) - hold.temperature).abs() >= telling_move
+      other => differ(other.temperature, hold.temperature, telling_move)
     )
     if is_sudden {
       for at in hold.profiles { history[at][sensor] = :spike(hold.temperature) }
@@ -239,18 +239,26 @@ fn is_wrong_for_the_sea(hold: Hold, history: [List<Reading>]) -> Bool {
   if readings.is_seawater(hold.temperature) { return false }
 
   out_of_place = hold.profiles.count(at => {
-    above = nearest_above(history[at], hold.sensor)
-    above.size == sea_witnesses and above.all(water => {
-      readings.is_seawater(water) and (Celsius(water) - hold.temperature).abs() >= telling_step
-    })
+    is_unlike_sea_above(hold.temperature, history[at][..hold.sensor])
   })
 
   out_of_place * 2 > hold.profiles.size
 }
 
-fn nearest_above(row: [Reading], sensor: Size) -> List<Temperature> {
+fn is_unlike_sea_above(held: Temperature, above: [Reading]) -> Bool {
+  water = last_good(above)
+  water.size == sea_witnesses
+    and water.all(sea => readings.is_seawater(sea) and differ(sea, held, telling_step))
+    // The air can read like seawater too, but it has nothing above it.
+    and above.any(reading => reading is :good(other) and differ(other, water[0], telling_step))
+}
+
+fn differ(a: Celsius, b: Celsius, least: Celsius) -> Bool { (a - b).abs() >= least }
+
+// Returns up to `sea_witnesses` of them, from the lowest up.
+fn last_good(above: [Reading]) -> List<Temperature> {
   var found = List<Temperature>()
-  for reading in reverse row[..sensor] {
+  for reading in reverse above {
     if found.size == sea_witnesses { break }
     if reading is :good(temperature) { found.push(temperature) }
   }

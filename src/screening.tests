@@ -141,13 +141,16 @@ test is_stuck_between {
 }
 
 test "a sensor in the sea is stuck if it's mostly 1 °C from three that read seawater above it" {
-  expect first_of_six(_ => [-1.8, -1.8, -1.8, -0.8])[3] is :stuck(_)
-  expect first_of_six(_ => [-1.8, -1.8, -1.8, -0.81])[3] is not :stuck(_)
-  expect first_of_six(_ => [-2.6, -1.8, -1.8, -0.8])[3] is not :stuck(_)
+  expect first_of_six(_ => [-2.8, -2.8, -1.8, -1.8, -1.8, -0.8])[5] is :stuck(_)
+  expect first_of_six(_ => [-2.8, -2.8, -1.8, -1.8, -1.8, -0.81])[5] is not :stuck(_)
+  expect first_of_six(_ => [-2.8, -2.8, -2.6, -1.8, -1.8, -0.8])[5] is not :stuck(_)
+
+  // Unless something above them is 1 °C different, they could be in the air.
+  expect first_of_six(_ => [-2.79, -2.79, -1.8, -1.8, -1.8, -0.8])[5] is not :stuck(_)
 
   days = each(3, 4)
-  row = first_of_six(day => [-1.8, -1.8, if day < days { -1.8 } else { -1.7 }, -0.8])
-  expect (row[3] is :stuck(_)) == (days == 4)
+  row = first_of_six(day => [-2.8, -2.8, -1.8, -1.8, if day < days { -1.8 } else { -1.7 }, -0.8])
+  expect (row[5] is :stuck(_)) == (days == 4)
 }
 
 test "whatever a block sticks at, the other sensors are judged as if it were missing" {
