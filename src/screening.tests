@@ -241,3 +241,15 @@ test "whatever the air reads, no sensor is stuck on a chain where nothing moves"
   row = first_of_six(_ => [air + scatter, air - scatter, air, air, air] + ice + [-1.8, -1.8, -1.8])
   expect with_status(row, "stuck").is_empty()
 }
+
+// The sea's sensors flicker by 1/16 °C, and three from `first` on are stuck at `wrong`.
+fn block_in_the_sea(first: Int, wrong: Celsius) -> List<List<Reading>> {
+  screened((day, sensor, real) => {
+    if first <= sensor < first + 3 { return wrong }
+    real + Celsius.units(if sensor >= 13 { day % 2 * 625 } else { 0 })
+  })
+}
+
+test "a block that's stuck at -45 °C just under the ice is found" {
+  expect with_status(block_in_the_sea(15, -45)[0], "stuck") == [15, 16, 17]
+}
