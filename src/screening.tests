@@ -253,3 +253,17 @@ fn block_in_the_sea(first: Int, wrong: Celsius) -> List<List<Reading>> {
 test "a block that's stuck at -45 °C just under the ice is found" {
   expect with_status(block_in_the_sea(15, -45)[0], "stuck") == [15, 16, 17]
 }
+
+test "a block that's far from the sea's temperature is found at any depth in it" {
+  first = each(13..18)
+  history = block_in_the_sea(first, each(-80.0, -45.0, -7.0, 3.5, 12.5, 60.0))
+  expect history.all(row => with_status(row, "stuck") == [first, first + 1, first + 2])
+}
+
+test "steady ice isn't stuck because the snow on it reads like seawater" {
+  air: Celsius = each(-8.0, -3.0, 0.0)
+  ice_top: Celsius = each(0.0, -3.0, -6.5)
+  ice = List<Celsius>.filled_by(12, at => ice_top + ((-1.8 - ice_top) * at).div(12, :down))
+  row = first_of_six(_ => [air, air, air, -1.8, -1.8] + ice + [-1.8, -1.8, -1.8])
+  expect with_status(row, "stuck").is_empty()
+}
