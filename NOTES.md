@@ -41,6 +41,7 @@
   beneath it counts. So one that sticks at the sea's temperature is found only if it's frozen in.
 - A sensor in the sea is stuck if it holds a value that's 1 °C from the seawater above it. That
   takes three sensors of seawater, and one above them that's 1 °C different, or they could be air.
+  For a value that's 5 °C off, one sensor of seawater will do, with one above it that's 1 °C colder.
 - A stuck sensor is marked from its first repeated value, and trusted again once it changes. So a
   longer log can change earlier rows.
 - A spike is more than 0.5 °C from the median of itself and its neighbors, and in line with none of

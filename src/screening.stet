@@ -29,8 +29,10 @@ const warmest_melt: Celsius = 0.5
 // erratic sensor at the end of the chain would condemn every steady one in the water above it.
 const sea_reach: Meters = 0.2
 
-// How many sensors have to read seawater to show that the next one down is in the sea.
+// How many sensors have to read seawater to show that the next one down is in the sea. One is
+// enough if the next is `glaring_step` from it, which steady ice under warm snow wouldn't be.
 const sea_witnesses = 3
+const glaring_step: Celsius = 5
 
 // One sensor's value, and the consecutive profiles that gave it. Gaps in its readings are skipped.
 data Hold { sensor: Size, temperature: Temperature, profiles: List<Size> }
@@ -245,12 +247,21 @@ fn is_wrong_for_the_sea(hold: Hold, history: [List<Reading>]) -> Bool {
   out_of_place * 2 > hold.profiles.size
 }
 
+// The air can read like seawater too, but it has nothing different above it.
 fn is_unlike_sea_above(held: Temperature, above: [Reading]) -> Bool {
   water = last_good(above)
+  nearest = water.first() else return false
+  if not readings.is_seawater(nearest) { return false }
+
+  // Just under the ice, there's no room for more witnesses.
+  if differ(nearest, held, glaring_step)
+      and above.any(reading => reading is :good(ice) and telling_step + ice <= nearest) {
+    return true
+  }
+
   water.size == sea_witnesses
     and water.all(sea => readings.is_seawater(sea) and differ(sea, held, telling_step))
-    // The air can read like seawater too, but it has nothing above it.
-    and above.any(reading => reading is :good(other) and differ(other, water[0], telling_step))
+    and above.any(reading => reading is :good(other) and differ(other, nearest, telling_step))
 }
 
 fn differ(a: Celsius, b: Celsius, least: Celsius) -> Bool { (a - b).abs() >= least }

@@ -267,3 +267,9 @@ test "steady ice isn't stuck because the snow on it reads like seawater" {
   row = first_of_six(_ => [air, air, air, -1.8, -1.8] + ice + [-1.8, -1.8, -1.8])
   expect with_status(row, "stuck").is_empty()
 }
+
+test "fewer sensors of seawater, under colder ones, are enough for a step of 5 °C" {
+  expect first_of_six(_ => [-2.8, -2.8, -2.8, -1.8, -1.8, -6.8])[5] is :stuck(_)
+  expect first_of_six(_ => [-2.8, -2.8, -2.8, -1.8, -1.8, -6.79])[5] is not :stuck(_)
+  expect first_of_six(_ => [0, 0, 0, -1.8, -1.8, -6.8])[5] is not :stuck(_)
+}
