@@ -43,6 +43,15 @@ test "a restart on the end of a cut line still separates the parts" with scenari
   })
 }
 
+test "records that are swallowed by a cut restart or a comment are reported" with scenarios {
+  input = each("R,{noon},watchT,{noon},1,-20,-19;\n", "# Buoy 7\rT,{noon},1,-20,-19;\r")
+  stderr = "icebuoy: skipped line 1: {records.Damage.run_together.message}\n"
+  with_tool(() => {
+    expect run_command(three, input: input)
+      == CommandResult { exit_code: 1, stdout: report.summary_header, stderr }
+  })
+}
+
 test "prints one row for each profile" with scenarios {
   input = "P,{noon},84.5,-0.25;\n{whole_log}R;\nT,2000-01-01T00:00:00Z,1,-20,85;\n"
   stdout = report.summary_header
