@@ -81,3 +81,20 @@ test "no bytes make the reader panic" (position: u8, new_byte: u8) {
   line[Int(position) % line.size] = new_byte
   _ = read_record(five, line) catch _ { none }
 }
+
+fn is_reported(line: [u8]) -> Bool {
+  var log = List<Record>()
+  add_line(edit log, five, line) is not none
+}
+
+test "a record that shares its line with anything before it is reported" {
+  record = each("T,{noon},1,-20.5,-19.25;", "T,{noon},3,;", "P,{noon},84.5,10;")
+  before = each("R,{noon},watchdog;", "R,WDT,{noon};", "T,{noon},2,-9,-8;", "P,{noon},84.5,10;")
+  for kept in 1..=before.size { expect is_reported(before[..kept] + record) }
+  expect is_reported("{each(before, "# Buoy 7", "#")}\r{record}")
+}
+
+test "but not a restart whose fields look a little like one, or a record that's commented out" {
+  expect not is_reported(each("R,WDT,{noon};", "R,WDT,{noon},3,12.1,0;", "R,STOP,{noon},1;"))
+  expect not is_reported(each("#T,{noon},1,-20.5,-19.25;", "# R;", "# Buoy 7\r"))
+}
