@@ -25,6 +25,7 @@
 ## Other rules
 **Lines**
 - A line with the wrong number of values, or with one that can't be read, is skipped whole.
+- A restart that ends in a whole `T` or `P` record is damaged, and so is a comment with a CR inside.
 - A damaged line counts as a restart if it has an `R` in it, or doesn't begin with `T,` or `P,`.
 - A reading's parts may come in any order, but not mixed with another reading's. A part that's
   repeated exactly is ignored, and one that contradicts its profile starts a new one.

@@ -34,13 +34,13 @@ prints every row. 2 means a wrong option or a file that can't be read, and 3 tha
 - `P,time,latitude,longitude;` is a position, in degrees north and east, with at most 6 decimals.
 - `R;` is a restart. It may have more fields, which are ignored.
 
-Times are RFC 3339. The closing `;` shows that a line wasn't cut short.
+Lines end in LF or CR LF. Times are RFC 3339. The closing `;` shows that a line wasn't cut short.
 
 The log has no boot counter or checksum, so a restart record that vanishes without trace isn't
 noticed, and nor is one that ends up in a comment, or whose `R` is changed to `T`, `P` or `#`. If the
 next reading has the very same time and none of the same parts, the two are joined. Nor is a digit
-noticed that's changed to another in a part number. A line that runs on from a restart that was cut
-short may be taken for more of its fields, and then isn't reported.
+noticed that's changed to another in a part number. A record that runs on from a comment is taken for
+part of it, and isn't reported.
 
 ## The rows
 

@@ -99,6 +99,9 @@ fn read_record(chain: Chain, raw_line: [u8]) -> Record? {
   }
 
   trimmed = raw_line.trim()
+
+  // If a log's lines end in a bare CR, they all arrive as one, which may begin like a comment.
+  if trimmed.starts_with("#") and trimmed.has('\r') { fail Damage.run_together }
   if trimmed.is_empty() or trimmed.starts_with("#") { return none }
 
   line = trimmed.utf8_lossy()
@@ -127,7 +130,22 @@ fn may_hide_restart(damaged_line: [u8]) -> Bool {
   line.has('R') or not (line.starts_with("T,") or line.starts_with("P,"))
 }
 
-spec fn is_blank_or_comment(line: [u8]) -> Bool { line.trim().size == 0 or line.trim()[0] == '#' }
+// A restart may have any fields, so a record that runs on from one that was cut short looks like
+// more of them.
+fn ends_in_another_record(chain: Chain, line: [u8]) -> Bool {
+  for at in 1..line.size {
+    if not (line[at..].starts_with("T,") or line[at..].starts_with("P,")) { continue }
+    tail = read_record(chain, line[at..]) catch _ { none }
+    if tail is not none { return true }
+  }
+
+  false
+}
+
+spec fn is_blank_or_comment(line: [u8]) -> Bool {
+  text = line.trim()
+  text.size == 0 or (text[0] == '#' and not text.has('\r'))
+}
 
 spec fn begins_as(line: [u8], kind: u8) -> Bool {
   text = line.trim()
@@ -150,8 +168,10 @@ pub fn add_line(edit log: List<Record>, chain: Chain, line: [u8]) -> Damage? {
     log == old log + [:restart]
   }
 
-  // A line is reported just when it can't be read.
-  claim (result is none) == (read_record(chain, line) succeeds)
+  // A line is reported just when it can't be read, or is a restart that has swallowed a record.
+  claim (result is none)
+    == (read_record(chain, line) returns record
+      and not (record is some(:restart) and ends_in_another_record(chain, line)))
 
   found = read_record(chain, line) catch damage {
     if may_hide_restart(line) { log.push(:restart) }
@@ -163,5 +183,5 @@ pub fn add_line(edit log: List<Record>, chain: Chain, line: [u8]) -> Damage? {
     log.push(if line.has('R') { :restart } else { record })
   }
 
-  none
+  if found is some(:restart) and ends_in_another_record(chain, line) { :run_together } else { none }
 }
