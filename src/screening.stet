@@ -108,6 +108,14 @@ pub fn screen(profiles: [Profile], chain: Chain, min_repeats: Repeats) -> List<L
 // it's judged, it's treated as a spike, so that its jump can't count against a steady neighbor. One
 // that holds seawater is kept, since it shows where the sea is.
 fn set_aside_sudden_holds(edit history: [List<Reading>], sensor: Size, min_repeats: Repeats) {
+  // It changes no value, and calls nothing stuck.
+  claim history.size == (old history).size and every at, row in history {
+    row.size == (old history)[at].size and every place, reading in row {
+      reading.value() == (old history)[at][place].value()
+        and (reading is :spike(_) or reading == (old history)[at][place])
+    }
+  }
+
   found = holds(history, sensor)
   for index, hold in found {
     if hold.profiles.size < min_repeats or readings.is_seawater(hold.temperature) { continue }
