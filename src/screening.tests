@@ -273,3 +273,8 @@ test "fewer sensors of seawater, under colder ones, are enough for a step of 5 Â
   expect first_of_six(_ => [-2.8, -2.8, -2.8, -1.8, -1.8, -6.79])[5] is not :stuck(_)
   expect first_of_six(_ => [0, 0, 0, -1.8, -1.8, -6.8])[5] is not :stuck(_)
 }
+
+test "three sensors that are wrong just once don't condemn the sea above them" {
+  history = screened((day, sensor, real) => if sensor >= 17 and day == 5 { -45.0 } else { real })
+  expect history.all(row => with_status(row, "stuck").is_empty())
+}
