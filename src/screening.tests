@@ -179,10 +179,9 @@ test "sensors that fail in the sea don't condemn the steady ones above them" {
   }
 }
 
-test "whenever a block fails or recovers, no healthy sensor is called stuck" {
+// A block reads `wrong` from the day `failure` until `recovery`, in weather that's calm or cooling.
+fn expect_no_other_stuck(wrong: Celsius, failure: Int, recovery: Int) {
   first = each(0..18)
-  wrong: Celsius = each(0.0, -45.0, 12.5)
-  (failure, recovery) = each((3, 10), (0, 7), (2, 8))
   is_calm = each(false, true)
   history = screened((day, sensor, real) => {
     if first <= sensor < first + 3 and failure <= day < recovery { return wrong }
@@ -193,6 +192,16 @@ test "whenever a block fails or recovers, no healthy sensor is called stuck" {
     expect with_status(row, "stuck")
       .all(sensor => first <= sensor < first + 3 and failure <= day < recovery)
   }
+}
+
+test "whenever a block fails or recovers, no healthy sensor is called stuck" {
+  (failure, recovery) = each((3, 10), (0, 7), (2, 8))
+  expect_no_other_stuck(each(0.0, -45.0, 12.5), failure, recovery)
+}
+
+test "nor when it's far off for too few profiles to be called stuck itself" {
+  (failure, recovery) = each((5, 6), (0, 1), (9, 10), (2, 7))
+  expect_no_other_stuck(each(-45.0, 12.5), failure, recovery)
 }
 
 test "ice that doesn't move at all isn't stuck because the snow on it moved" {
