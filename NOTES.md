@@ -34,8 +34,8 @@
 **Sensors**
 - A sensor that repeats its value is stuck if the nearest sensor that changed, above or below it,
   moved by 0.5 °C meanwhile. If the ice beneath it was steady, the one above has to move by 2 °C.
-  A spike doesn't count as a change. Nor does a jump of 0.5 °C to or from a value that's repeated
-  `--stuck-after` times, unless that value is seawater's.
+  A spike doesn't count as a change. Nor does a value that begins or ends with a jump of 5 °C, or of
+  0.5 °C if it's repeated `--stuck-after` times, unless it's seawater's.
 - Ice that didn't change at all is steady if it runs down to the sea with no step of more than 1 °C,
   or 30 °C/m if that's more. The search upward ends at a trusted sensor that isn't in the sea.
 - From -2.5 to 0.5 °C, where freezing or melting can hold a sensor still, only colder ice changing

@@ -22,6 +22,10 @@ const steepest_ice_per_mm: Celsius = 0.03
 // A held value is out of place if it's this far from its surroundings.
 const telling_step: Celsius = 1
 
+// Ice doesn't change by this much from one profile to the next, or sit steadily this far from the
+// sensor above it.
+const glaring_step: Celsius = 5
+
 // Melting snow and ice stay at about 0 °C, which a sensor may read as high as this.
 const warmest_melt: Celsius = 0.5
 
@@ -29,10 +33,8 @@ const warmest_melt: Celsius = 0.5
 // erratic sensor at the end of the chain would condemn every steady one in the water above it.
 const sea_reach: Meters = 0.2
 
-// How many sensors have to read seawater to show that the next one down is in the sea. One is
-// enough if the next is `glaring_step` from it, which steady ice under warm snow wouldn't be.
+// How many sensors have to read seawater to show that the next one down is in the sea.
 const sea_witnesses = 3
-const glaring_step: Celsius = 5
 
 // One sensor's value, and the consecutive profiles that gave it. Gaps in its readings are skipped.
 data Hold { sensor: Size, temperature: Temperature, profiles: List<Size> }
@@ -118,10 +120,12 @@ fn set_aside_sudden_holds(edit history: [List<Reading>], sensor: Size, min_repea
 
   found = holds(history, sensor)
   for index, hold in found {
-    if hold.profiles.size < min_repeats or readings.is_seawater(hold.temperature) { continue }
+    if readings.is_seawater(hold.temperature) { continue }
 
+    // Weather makes small jumps between values that don't last.
+    jump = if hold.profiles.size < min_repeats { glaring_step } else { telling_move }
     is_sudden = found[max(index - 1, 0)..min(index + 2, found.size)].any(
-      other => differ(other.temperature, hold.temperature, telling_move)
+      other => differ(other.temperature, hold.temperature, jump)
     )
     if is_sudden {
       for at in hold.profiles { history[at][sensor] = :spike(hold.temperature) }
