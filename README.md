@@ -71,6 +71,11 @@ rules.
 **Snow that holds fewer than two sensors** may be unknown, taken for bare ice, or placed only to the
 nearest sensor on each side. If it's taken for bare ice, the ice can be two spacings too thick.
 
+**A few thicknesses in autumn and spring are far off, and have no mark.** In autumn, cold that has
+gone only a little way down can pass for thin ice. In spring, a bend inside deep snow can pass for the
+top of the ice. In 48 simulated years, about one ice thickness in 800 was 0.3 m or more off, some by
+more than a meter.
+
 ## What's proved, and what isn't
 
 **Proved, for every input:**
@@ -79,7 +84,7 @@ nearest sensor on each side. If it's taken for bare ice, the ice can be two spac
   has the value from the line that covers it, or none if there's no such line. So a missing line
   shifts nothing.
 - A line with an `R` in it becomes a restart record, whole or damaged. So does a damaged line that
-  doesn't begin with `T,` or `P,`. Blank lines and comments add nothing.
+  doesn't begin with `T,` or `P,`. Blank lines and comments add nothing, even with an `R` in them.
 - No profile spans a restart record, or has parts with different times. One only ends at a restart,
   at a part that has another time or contradicts it, or with the log.
 - Every part that was read is in exactly one profile, and each profile gets one row, in order. There
@@ -88,7 +93,8 @@ nearest sensor on each side. If it's taken for bare ice, the ice can be two spac
   rejected sensor reads makes no difference to them. Which readings are good does depend on the
   whole log, and on the values of failed neighbors.
 - A sensor that reads seawater is only called stuck if, while it held that value, one beneath it read
-  at least 1 °C colder. That one is within 0.2 m, rounded up to whole spacings.
+  at least 1 °C colder. That one is within 0.2 m, rounded up to whole spacings. That it hadn't failed
+  itself is only tested, and three or more that drift side by side can still mislead.
 
 **Checked on every profile, by a check that's proved.** What fails is left unknown:
 - If the good readings span less than 2.5 °C, or none is colder than -2.5 °C, both thicknesses are
@@ -117,5 +123,5 @@ Stet's own reading of a number or a time as right, and say nothing of a run that
 
 It has been tried on simulated ice only. In five simulated years with noise, lost lines and failing
 sensors, the ice's thickness was known in 42% to 91% of winter profiles. Boundaries without a jump
-mark were typically within 2 cm of the truth, 95% were within 10 cm, and the worst was 27 cm off. Two
+mark were typically within 2 cm of the truth, 95% were within 10 cm, and the worst was 35 cm off. Two
 years of hourly profiles from 240 sensors take a few seconds and about 160 MB.
