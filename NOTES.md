@@ -1,25 +1,5 @@
 # Notes
 
-## Open questions
-- **Should thin ice be left unknown, so that autumn gives no wrong thickness?** While the ice is as
-  warm as the sea, the cold reaches only into the snow, or a little way into the ice. One profile
-  can't tell that from thin ice. So 1.19 m of ice has been printed as 0.37 m and `ok`, and 0.7 m of
-  snow as 0.7 m of `bare_ice`, often with too few rows around them for a jump mark. Refusing every
-  layer under about 0.8 m would stop most of that, but would lose young ice too.
-- **Can snow 0.6 m deep lie on ice that's almost as warm as the sea?** If the ice slopes a little, one
-  profile can't tell that from the bottom of the ice passing for its top, so the top is left empty in
-  both cases. The rule is under Boundaries.
-- **Should sensors that stay at 0 °C under cold ice be called stuck?** Today three or more pass for
-  meltwater, unless good ice changes beneath them or seawater lies above. So if the lower chain fails
-  to 0 °C, it's `good` all winter, and the bottom is unknown. Nor are they found over just one sensor
-  of ice, which they make look like a spike. Finding them could condemn a pond that's refreezing.
-- **Should `--stuck-after` be a time, and not a count?** With hourly profiles, sensors 0.1 m apart and
-  a resolution of 0.1 °C, a healthy sensor at the top of the ice was called stuck in up to 7% of
-  simulated rows. It's worse under a block of stuck ones. Today the user has to raise the count.
-- **Does the logger write comments, or repeat a time after a restart?** If it does both, a restart that
-  lands in a cut comment joins two readings, with no warning. Treating a comment that ends in a record
-  as damage would stop that, but a record could then no longer be commented out.
-
 ## Rules that must always hold
 1. A missing or damaged line never shifts a reading to the wrong depth.
 2. Parts from either side of a restart record are never joined, and nor are parts of different
@@ -33,6 +13,7 @@
 7. No printed surface has a sensor that's plainly in the air below it, and no printed top of the ice
    has one that's plainly in the ice above it. Such a depth is left empty, and never moved. A depth
    that no sensor contradicts isn't emptied with it.
+8. A row with a top or bottom of the ice, and no good reading as cold as -12 °C, always says `mild`.
 
 ## Other rules
 **Lines**

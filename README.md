@@ -14,7 +14,7 @@ stuck sensor and a summer's day. With no file, it reads standard input.
 | `--sensors N` | Required. How many thermometers the chain has, up to 2,000. |
 | `--per-line N` | Required. How many temperatures are on a full line. |
 | `--spacing METERS` | Required. The distance between thermometers, from 0.001 to 1. |
-| `--stuck-after N` | How many equal readings in a row make a sensor suspect. The default is 6. |
+| `--stuck-after N` | How many equal readings in a row make a sensor suspect. The default is 6. Choose a count that spans about a day, such as 24 for hourly profiles. |
 | `--temperatures` | Print the profiles themselves: each sensor's depth, temperature and status. |
 
 It exits with 0, or with 1 if it skipped damaged lines. It lists those on standard error, and still
@@ -74,7 +74,22 @@ nearest sensor on each side. If it's taken for bare ice, the ice can be two spac
 **A few thicknesses in autumn and spring are far off, and have no mark.** In autumn, cold that has
 gone only a little way down can pass for thin ice. In spring, a bend inside deep snow can pass for the
 top of the ice. In 48 simulated years, about one ice thickness in 800 was 0.3 m or more off, some by
-more than a meter.
+more than a meter. Thin ice is printed all the same, since young ice matters.
+
+**Snow 0.6 m deep or more, on ice that's almost as warm as the sea,** leaves the top of the ice empty.
+One profile can't tell that bend from the bottom of the ice.
+
+**A profile that's too uniform gives no thickness.** Its good readings have to span 2.5 °C, and one
+has to be colder than -2.5 °C.
+
+## Stuck sensors
+
+A sensor that repeats its value is called stuck if the others show that it should have moved, or that
+the value is out of place. NOTES.md has the rules. These are their limits:
+- `--stuck-after` is a count and not a time, since clocks get reset. If it spans much less than a day,
+  healthy sensors in slowly changing ice can be called stuck.
+- A spike can't show that its neighbor is stuck. So a stuck block may be missed if it makes the only
+  sensor that could give it away look like a spike.
 
 ## What's proved, and what isn't
 
