@@ -54,6 +54,7 @@ from 1 at the top, as in `3 17..24`. A rejected sensor gave a spike, or a value 
 | `uniform` | A thickness is unknown, and the good readings span less than 4 °C. |
 | `unclear` | A thickness is unknown for another reason, such as a missing line, a blurred bend or a sensor on the wrong side of one. |
 | `bare_ice` | The slope shows no snow, so the surface is taken as the top of the ice. |
+| `mild` | The row has a top or a bottom of the ice, but no good reading is -12 °C or colder. Those depths, and the thicknesses, may be far off. |
 | `incomplete` | Some sensors are missing. |
 | `bad_sensors` | Some are stuck or rejected, and were left out. |
 | `restart` | The logger restarted, or may have, since the row before. |

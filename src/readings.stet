@@ -29,6 +29,13 @@ pub fn is_seawater(temperature: Celsius) -> Bool {
   coldest_seawater <= temperature <= warmest_seawater
 }
 
+// The weather counts as mild unless a good reading is at least this cold.
+const hard_frost: Celsius = -12
+
+pub fn shows_hard_frost(readings: [Reading]) -> Bool {
+  readings.any(reading => reading is :good(temperature) and temperature <= hard_frost)
+}
+
 pub fn Reading.of(value: Celsius?) -> Reading {
   claim result.value() == value
 

@@ -12,6 +12,7 @@ pub type Mark =
   | uniform
   | unclear
   | bare_ice
+  | mild
   | incomplete
   | bad_sensors
   | restart
@@ -38,6 +39,13 @@ const max_fix_age = 24h
 // covers the melt season, with the air just above 0 °C and the sea just above -2 °C.
 const uniform_span: Celsius = 4
 
+// There's a top or a bottom of the ice, and no good reading of -12 °C or colder.
+spec fn is_mild(found: Boundaries, screened: [Reading]) -> Bool {
+  (found.ice_top is not none or found.ice_bottom is not none) and every reading in screened {
+    if reading is :good(temperature) { temperature > -12 }
+  }
+}
+
 pub fn survey(log: [Record], chain: Chain, min_repeats: Repeats) -> List<Row> {
   // Each profile gets one row, in order, in which each sensor has its own value and place.
   spec assembled = assembly.assemble(log, chain.sensors)
@@ -52,20 +60,31 @@ pub fn survey(log: [Record], chain: Chain, min_repeats: Repeats) -> List<Row> {
     row.readings.size == chain.sensors and row.boundaries == boundaries.locate(row.readings, chain)
   }
 
+  claim every row in result {
+    row.marks.has(:mild) == is_mild(row.boundaries, row.readings)
+  }
+
   profiles = assembly.assemble(log, chain.sensors)
   history = screening.screen(profiles, chain, min_repeats)
   fixes = find_fixes(log)
 
   var rows = List<Row>(), latest = List<Temperature?>.filled(chain.sensors, none)
   for index, screened in take history {
+    invariant every row in rows {
+      row.marks.has(:mild) == is_mild(row.boundaries, row.readings)
+    }
+
     profile = profiles[index]
     fix = nearest_fix(fixes, profile)
     found = boundaries.locate(screened, chain)
     marks = boundary_marks(found, screened)
+      + weather_marks(found, screened)
       + sensor_marks(screened)
       + logger_marks(log, profiles, index)
       + change_marks(screened, edit latest)
       + fix_marks(fix, profile.time)
+    prove marks.has(:mild) == weather_marks(found, screened).has(:mild)
+    prove marks.has(:mild) == is_mild(found, screened)
     rows.push(Row { time: profile.time, fix, readings: screened, boundaries: found, marks })
   }
 
@@ -78,6 +97,9 @@ pub fn survey(log: [Record], chain: Chain, min_repeats: Repeats) -> List<Row> {
 // A depth that jumped is marked and not changed, since ice does sometimes ridge or raft overnight.
 fn mark_jumps(edit rows: [Row], mark: Mark, depth_of: fn(Boundaries) -> Meters?) {
   claim every at, row in rows { row == Row { ..(old rows)[at], marks: row.marks } }
+  claim every at, row in rows {
+    if mark != :mild { row.marks.has(:mild) == (old rows)[at].marks.has(:mild) }
+  }
 
   track = rows.map(row => Sighting { time: row.time, depth: depth_of(row.boundaries) })
   for at, is_jump in tracking.find_jumps(track) {
@@ -117,6 +139,15 @@ fn boundary_marks(found: Boundaries, screened: [Reading]) -> List<Mark> {
   [:unclear]
 }
 
+// In autumn and spring, a bend inside the snow or the ice can pass for a boundary, and one profile
+// can't tell them apart.
+fn weather_marks(found: Boundaries, screened: [Reading]) -> List<Mark> {
+  claim result.has(:mild) == is_mild(found, screened)
+
+  shows_ice = found.ice_top is not none or found.ice_bottom is not none
+  if shows_ice and not readings.shows_hard_frost(screened) { [:mild] } else { [] }
+}
+
 fn sensor_marks(screened: [Reading]) -> List<Mark> {
   var marks = List<Mark>()
   if screened.any(reading => reading is :missing) { marks.push(:incomplete) }
@@ -142,6 +173,8 @@ fn logger_marks(log: [Record], profiles: [Profile], index: Size) -> List<Mark> {
 // compared with its own latest good reading, so that a lost line or a spike doesn't pass for a
 // change.
 fn change_marks(screened: [Reading], edit latest: [Temperature?]) -> List<Mark> {
+  claim not result.has(:mild)
+
   samples = readings.good_samples(screened)
   has_changed = samples.any(sample => latest[sample.sensor] != sample.temperature)
   for sample in samples { latest[sample.sensor] = sample.temperature }

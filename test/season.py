@@ -67,6 +67,18 @@ def check_boundaries(rows, truth, spacing, least_known):
     assert not any(row["ice_m"] for row in rows if row["time"] >= "2027-07-15")
 
 
+def check_mild(readings, rows, truth):
+    cold = {reading["profile"] for reading in readings
+            if reading["status"] == "good" and float(reading["temperature_c"]) <= -12}
+    for row in rows:
+        is_mild = "mild" in row["marks"].split()
+        assert is_mild == (bool(row["ice_top_m"] or row["ice_bottom_m"])
+                           and row["profile"] not in cold), row
+        if row["ice_m"] and not is_mild and "_jump" not in row["marks"]:
+            _, top, bottom = truth[row["time"]]
+            assert abs(float(row["ice_m"]) - (bottom - top)) < 0.3, row
+
+
 def check_year(seed, sensors, per_line, spacing, least_known, **start):
     print(f"seed {seed}: {sensors} sensors, {spacing} m apart, {start}")
     lines, truth, stuck_since = buoy(seed, 330, sensors, per_line, spacing, **start)
@@ -75,6 +87,7 @@ def check_year(seed, sensors, per_line, spacing, least_known, **start):
     check_assembly(readings, rows, expected_profiles(lines, sensors, per_line), spacing)
     check_stuck(readings, truth, stuck_since, spacing)
     check_boundaries(rows, truth, spacing, least_known)
+    check_mild(readings, rows, truth)
 
 
 check_year(11, 200, 20, 0.02, least_known=0.7, snow=0.12, ice=1.1)
