@@ -270,6 +270,64 @@ test "mild comes after bare_ice" with scenarios {
   )
 }
 
+// The first two lines of a winter profile, by the temperature of the air.
+const at_minus_25: List<Text> = [
+  "-24.9,-24.9,-24.9,-24.9,-20,-15.1,-10.2,-9.5",
+  "-8.8,-8.1,-7.4,-6.7,-6,-5.3,-4.6,-3.9",
+]
+
+const at_minus_28: List<Text> = [
+  "-28.2,-28.2,-28.2,-28.2,-22.6,-17,-11.4,-10.6",
+  "-9.8,-9,-8.2,-7.4,-6.6,-5.8,-5,-4.2",
+]
+
+const at_minus_31: List<Text> = [
+  "-31.5,-31.5,-31.5,-31.5,-25.2,-18.9,-12.6,-11.7",
+  "-10.8,-9.9,-9,-8.1,-7.2,-6.3,-5.4,-4.5",
+]
+
+const at_minus_35: List<Text> = [
+  "-34.8,-34.8,-34.8,-34.8,-27.8,-20.8,-13.8,-12.8",
+  "-11.8,-10.8,-9.8,-8.8,-7.8,-6.8,-5.8,-4.8",
+]
+
+test "a lower chain that fails to 0 °C in winter is stuck from that day on" with scenarios {
+  failed = [at_minus_31, at_minus_28, at_minus_25, at_minus_28, at_minus_31, at_minus_35]
+  january = [at_minus_28 + ["-3.4,-2.6,-1.8,-1.8,-1.8,-1.8,-1.8,-1.8"]]
+    + failed.map(upper => upper + ["0,0,0,0,0,0,0,0"])
+  rows: List<Text> = ["0.300,0.600,1.800,0.300,1.200,,,,ok"]
+    + failed.map(_ => "0.300,0.600,,0.300,,,17..24,,unclear bad_sensors")
+  expect_days(example_chain, "01", january, rows)
+}
+
+test "sensors in the sea that fail to about 0 °C don't cost the thickness" with scenarios {
+  january = [
+    at_minus_28 + ["-3.4,-2.6,-1.8,-1.8,-1.8,-1.8,-1.8,-1.8"],
+    at_minus_31 + ["-3.6,-2.7,-1.8,-1.8,-0.06,-0.06,-0.06,-0.06"],
+    at_minus_28 + ["-3.4,-2.6,-1.8,-1.8,-0.06,-0.06,-0.06,-0.06"],
+    at_minus_25 + ["-3.2,-2.5,-1.8,-1.8,-0.06,-0.06,-0.06,-0.06"],
+  ]
+  rows: List<Text> = ["0.300,0.600,1.800,0.300,1.200,,,,ok"]
+    + january[1..].map(_ => "0.300,0.600,1.800,0.300,1.200,,21..24,,bad_sensors")
+  expect_days("{example_chain} --stuck-after 3", "01", january, rows)
+}
+
+test "a pond that formed in mild weather isn't stuck when the cold comes" with scenarios {
+  tops: List<Text> = [
+    "-0.5,-0.5,-0.5,-0.5,-1,-1,-1,-0.2",
+    "1,1,1,1,0,0,0,-0.2",
+    "-6,-6,-6,-6,0,0,0,-0.2",
+    "-13,-13,-13,-13,0,0,0,-0.2",
+  ]
+  beneath: List<Text> = [
+    "-0.3,-0.5,-0.6,-0.8,-0.9,-1.1,-1.2,-1.4",
+    "-1.5,-1.7,-1.8,-1.8,-1.8,-1.8,-1.8,-1.8",
+  ]
+  expect_days("{example_chain} --stuck-after 3", "09", tops.map(top => [top] + beneath), [
+    ",,,,,,,,uniform", ",,,,,,,,uniform", ",,,,,,,,unclear", ",,,,,,,,unclear",
+  ])
+}
+
 type Fate = whole | lost | twice | cut_short | lacks_a_value
 type Restart = whole | cut_short | lacks_its_mark | on_a_cut_line
 
