@@ -287,3 +287,120 @@ test "three sensors that are wrong just once don't condemn the sea above them" {
   history = screened((day, sensor, real) => if sensor >= 17 and day == 5 { -45.0 } else { real })
   expect history.all(row => with_status(row, "stuck").is_empty())
 }
+
+test "any block that fails to about 0 °C in winter is stuck from that day, and costs no other" {
+  first = each(2..20)
+  end = first + each(1, 3, 20)
+  failure = each(1, 4)
+  wrong: Celsius = each(-0.8, 0.0, 0.5)
+  history = screened((day, sensor, real) => {
+    if first <= sensor < end and day >= failure { wrong } else { real }
+  })
+
+  for day, row in history {
+    for sensor, reading in row {
+      has_failed = first <= sensor < end and day >= failure
+      expect reading.status() == if has_failed { "stuck" } else { "good" }
+    }
+  }
+}
+
+// The last three sensors read `before` until `failure`, and then `held`. The air stands at `air`,
+// and the ice runs evenly from there to the sea.
+fn is_stuck_after(air: Celsius, before: Celsius, held: Celsius, failure: Int) -> Bool {
+  history = screened((day, sensor, _) => {
+    if sensor >= 17 {
+      return if day < failure { before } else { held }
+    }
+
+    air + ((-1.8 - air) * max(sensor - 3, 0)).div(14, :down)
+  })
+
+  history[9][18] is :stuck(_)
+}
+
+test is_stuck_after {
+  // Something above has to read -12 °C.
+  -12, -1.8, 0, 4     => true
+  -11.99, -1.8, 0, 4  => false
+  // The value has to be 1 °C warmer than the last good one.
+  -20, -1.8, -0.8, 4  => true
+  -20, -1.8, -0.81, 4 => false
+  // It has to be warmer than the sea can be, and no warmer than meltwater.
+  -20, -2.1, -0.99, 4 => true
+  -20, -2.1, -1, 4    => false
+  -20, -1.8, 0.5, 4   => true
+  -20, -1.8, 0.51, 4  => false
+  // It has to be held six times, and not from the start of the log.
+  -20, -1.8, 0, 5     => false
+  -20, -1.8, 0, 0     => false
+}
+
+test "only a good sensor above, on the day that the value came, shows that it was too cold to melt" {
+  cold = each("good", "the next day", "a spike", "stuck", "out of range", "beneath")
+  history = screened((day, sensor, _) => {
+    match cold {
+      "good" if sensor < 3 and day == 3 => -13.0
+      "the next day" if sensor < 3 and day == 4 => -13.0
+      "a spike" if sensor == 2 and day == 3 => -13.0
+      "stuck" if sensor < 3 => -45.0
+      "out of range" if sensor < 3 and day == 3 => -99.0
+      "beneath" if sensor >= 17 and day == 3 => -13.0
+      _ if sensor < 6 => Celsius.units(-40_000 - day * 1000)
+      _ if sensor < 10 and day >= 3 => 0.0
+      else => -2.0
+    }
+  })
+
+  expect history[9][6..10].all(reading => (reading is :stuck(_)) == (cold == "good"))
+}
+
+// What a sensor in the lower chain does for a few days, and then until the end of the log.
+data Decline { from_day: Day, days: Day, meanwhile: Report, at_last: Report }
+
+type Day = Int where 0 <= it <= 3
+
+table Report   | value: Celsius? {
+  silent       | none
+  error_code   | 85.0
+  far_too_cold | -45.0
+  seawater     | -1.8
+  slush        | -0.5
+  zero         | 0.0
+  nearly_zero  | 0.0625
+}
+
+// This goes by the statuses that are printed, and so knows nothing of the order of the work.
+test "whatever else befalls the chain, no jump to 0 °C in the cold is left unmarked" (
+  declines: [Decline; 5],
+) {
+  history = screened((day, sensor, real) => {
+    decline = declines.get(sensor / 2 - 5) else return real
+    if day < decline.from_day { return real }
+    if day < decline.from_day + decline.days {
+      decline.meanwhile.value
+    } else {
+      decline.at_last.value
+    }
+  })
+
+  for sensor in 0..20 {
+    for start in 0..10 {
+      (:good(held) | :spike(held)) = history[start][sensor] else continue
+      since = history[start..].filter_map(row => row[sensor].value()).filter(value => value != 85)
+      before = history[..start].filter_map(row => row[sensor].if_good()).last() else continue
+      expect not (-1 < held <= 0.5
+        and since.size >= 6
+        and since[..6].all(value => value == held)
+        and before + 1 <= held
+        and history[start][..sensor].any(above => above is :good(air) and air <= -12))
+    }
+  }
+}
+
+test "a sea that warms past -1 °C by steps of less than 1 °C isn't stuck" {
+  steps: List<Celsius> = [-1.8, -0.9, 0.0]
+  last = each(1, 2)
+  history = screened((day, sensor, real) => if sensor >= 13 { steps[min(day, last)] } else { real })
+  expect history.all(row => with_status(row, "stuck").is_empty())
+}
