@@ -31,11 +31,15 @@
   0.5 °C if it's repeated `--stuck-after` times, unless it's seawater's.
 - Ice that didn't change at all is steady if it runs down to the sea with no step of more than 1 °C,
   or 30 °C/m if that's more. The search upward ends at a trusted sensor that isn't in the sea.
-- From -2.5 to 0.5 °C, where freezing or melting can hold a sensor still, only colder ice changing
-  beneath it counts. So one that sticks at the sea's temperature is found only if it's frozen in.
+- From -2.5 to 0.5 °C, where freezing or melting can hold a sensor still, the only change that
+  counts is of colder ice beneath it. So one that sticks at the sea's temperature is found only if
+  it's frozen in.
 - A sensor in the sea is stuck if it holds a value that's 1 °C from the seawater above it. That
   takes three sensors of seawater, and one above them that's 1 °C different, or they could be air.
   For a value that's 5 °C off, one sensor of seawater will do, with one above it that's 1 °C colder.
+- A sensor that holds a value above -1 °C and at most 0.5 °C is also stuck if its last good reading
+  was at least 1 °C colder, and a good sensor above it read -12 °C or colder in the first profile with
+  that value. Here "good" is what `--temperatures` prints, so a spike or a stuck value is passed over.
 - A stuck sensor is marked from its first repeated value, and trusted again once it changes. So a
   longer log can change earlier rows.
 - A spike is more than 0.5 °C from the median of itself and its neighbors, and in line with none of

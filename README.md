@@ -91,6 +91,12 @@ the value is out of place. NOTES.md has the rules. These are their limits:
   healthy sensors in slowly changing ice can be called stuck.
 - A spike can't show that its neighbor is stuck. So a stuck block may be missed if it makes the only
   sensor that could give it away look like a spike.
+- Sensors that jump to about 0 °C and stay there are found if something good above them read -12 °C
+  or colder at the time. **A block that reads 0 °C from the start of the log, or fails in mild weather,
+  may pass for meltwater.** So may one that creeps up to 0 °C, or fails in a profile that lost its
+  cold readings.
+- Water that's warmer than -1 °C isn't taken for the sea. If it comes in one step of 1 °C, under
+  -12 °C or colder, and then holds a sensor quite still, that sensor is called stuck.
 
 ## What's proved, and what isn't
 

@@ -23,7 +23,7 @@ const end_reach = 3
 // Water under sea ice is near its freezing point, about -1.8 °C. This allows for fresher water, and
 // for a sensor's own error.
 pub const coldest_seawater: Celsius = -2.5
-const warmest_seawater: Celsius = -1
+pub const warmest_seawater: Celsius = -1
 
 pub fn is_seawater(temperature: Celsius) -> Bool {
   coldest_seawater <= temperature <= warmest_seawater

@@ -100,10 +100,51 @@ pub fn screen(profiles: [Profile], chain: Chain, min_repeats: Repeats) -> List<L
     }
   }
 
-  // With the stuck sensors gone, a neighbor that looked like a spike may be fine after all.
-  for edit row in history { readings.mark_spikes(edit row) }
+  loop {
+    invariant keeps_values(history, profiles) and spares_the_sea(history, profiles, chain)
 
-  history
+    // With the stuck sensors gone, a neighbor that looked like a spike may be fine after all.
+    for edit row in history { readings.mark_spikes(edit row) }
+
+    // This comes last, since it goes by which readings are good, and only now is none set aside.
+    var has_found = false
+    for sensor in 0..chain.sensors {
+      if mark_false_melts(edit history, sensor, min_repeats) { has_found = true }
+    }
+
+    if not has_found { return history }
+  }
+}
+
+// A sensor that fails to 0 °C looks like meltwater, but nothing melts in a hard frost. Returns
+// whether it marked anything that wasn't stuck already.
+fn mark_false_melts(edit history: [List<Reading>], sensor: Size, min_repeats: Repeats) -> Bool {
+  // It changes no value, and leaves alone whatever reads seawater.
+  claim history.size == (old history).size and every at, row in history {
+    row.size == (old history)[at].size and every place, reading in row {
+      reading.value() == (old history)[at][place].value()
+        and (reading == (old history)[at][place] or (reading is :stuck(held) and held > -1))
+    }
+  }
+
+  var last_trusted: Temperature? = none, has_found = false
+  for hold in holds(history, sensor) {
+    first = history[hold.profiles[0]]
+    if first[sensor] is :stuck(_) { continue }
+
+    if hold.profiles.size >= min_repeats
+        and readings.warmest_seawater < hold.temperature <= warmest_melt
+        and last_trusted is some(before)
+        and telling_step + before <= hold.temperature
+        and readings.shows_hard_frost(first[..sensor]) {
+      for at in hold.profiles { history[at][sensor] = :stuck(hold.temperature) }
+      has_found = true
+    } else if hold.profiles.any(at => history[at][sensor] is :good(_)) {
+      last_trusted = hold.temperature
+    }
+  }
+
+  has_found
 }
 
 // A sensor that jumps to a value and holds it, or holds one and jumps away, may have failed. Until
@@ -142,7 +183,7 @@ fn holds(history: [List<Reading>], sensor: Size) -> List<Hold> {
 
   var found = List<Hold>()
   for at, row in history {
-    (:good(temperature) | :spike(temperature)) = row[sensor] else continue
+    (:good(temperature) | :spike(temperature) | :stuck(temperature)) = row[sensor] else continue
     if found.last()?.temperature == temperature {
       found[found.size - 1].profiles.push(at)
     } else {

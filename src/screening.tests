@@ -159,8 +159,9 @@ test "whatever a block sticks at, the other sensors are judged as if it were mis
   failed = screened((_, sensor, real) => if first <= sensor < first + 3 { wrong } else { real })
   absent = screened((_, sensor, real) => if first <= sensor < first + 3 { none } else { real })
 
-  // At 0 °C it could be meltwater, unless good ice changes beneath it or seawater lies above it.
-  // The last sensor in the ice is no witness, since the block makes it look like a spike.
+  // At 0 °C from the start it could be meltwater, unless good ice changes beneath it or seawater
+  // lies above it. The last sensor in the ice is no witness, since the block makes it look like a
+  // spike.
   if wrong == 0 and 9 <= first < 16 {
     expect failed.all(row => with_status(row, "stuck").is_empty())
     expect failed.all(row => with_status(row, "spike") == if first == 9 { [12] } else { [] })
@@ -293,15 +294,18 @@ test "any block that fails to about 0 °C in winter is stuck from that day, and 
   end = first + each(1, 3, 20)
   failure = each(1, 4)
   wrong: Celsius = each(-0.8, 0.0, 0.5)
-  history = screened((day, sensor, real) => {
+  failed = screened((day, sensor, real) => {
     if first <= sensor < end and day >= failure { wrong } else { real }
   })
 
-  for day, row in history {
-    for sensor, reading in row {
-      has_failed = first <= sensor < end and day >= failure
-      expect reading.status() == if has_failed { "stuck" } else { "good" }
-    }
+  absent = screened((day, sensor, real) => {
+    if first <= sensor < end and day >= failure { none } else { real }
+  })
+
+  for day, row in absent {
+    expect with_status(row, "stuck").is_empty()
+    expect failed[day]
+      == row.map(reading => if reading is :missing { :stuck(wrong) } else { reading })
   }
 }
 
@@ -396,6 +400,15 @@ test "whatever else befalls the chain, no jump to 0 °C in the cold is left unma
         and history[start][..sensor].any(above => above is :good(air) and air <= -12))
     }
   }
+}
+
+test "a spike that's hidden by a failed block isn't its sensor's last good reading" {
+  history = screened((day, sensor, real) => {
+    if (sensor > 9 and day >= 1) or (sensor == 9 and day >= 4) { return 0.0 }
+    if sensor == 9 and day == 3 { -0.3 } else { real }
+  })
+
+  expect history[2..5].map(row => row[9].status()) == ["good", "spike", "stuck"]
 }
 
 test "a sea that warms past -1 °C by steps of less than 1 °C isn't stuck" {
