@@ -328,6 +328,31 @@ test "a pond that formed in mild weather isn't stuck when the cold comes" with s
   ])
 }
 
+const four = "--sensors 4 --per-line 2 --spacing 0.1"
+
+fn parts_around(comments: Str) -> Text {
+  "P,{noon},85,10;\nT,{noon},1,-20,-19;\n{comments}\nT,{noon},2,-18,-17;\n"
+}
+
+test "a restart on the end of a comment separates the parts, and is reported" with scenarios {
+  with_tool(() => {
+    printed = run_command(four, input: parts_around("# battery loR,watchdog;"))
+    expect printed.stdout
+      == report.summary_header
+        + "1,{noon},85,10,{noon},,,,,,3..4,,,uniform incomplete\n"
+        + "2,{noon},85,10,{noon},,,,,,1..2,,,uniform incomplete restart clock\n"
+    expect printed.exit_code == 1 and printed.stderr.contains("line 3")
+  })
+}
+
+test "other comments change nothing, so a part can be commented out" with scenarios {
+  input = parts_around("# Redeployed by RV POLAR, leg 2\n#T,{noon},2,-8,-7;")
+  stdout = report.summary_header + "1,{noon},85,10,{noon},,,,,,,,,uniform\n"
+  with_tool(() => {
+    expect run_command(four, input: input) == CommandResult { stdout }
+  })
+}
+
 type Fate = whole | lost | twice | cut_short | lacks_a_value
 type Restart = whole | cut_short | lacks_its_mark | on_a_cut_line
 
