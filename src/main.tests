@@ -354,7 +354,7 @@ test "other comments change nothing, so a part can be commented out" with scenar
 }
 
 type Fate = whole | lost | twice | cut_short | lacks_a_value
-type Restart = whole | cut_short | lacks_its_mark | on_a_cut_line
+type Restart = whole | cut_short | lacks_its_mark | on_a_cut_line | on_a_comment
 
 // What became of one of a reading's three lines, and whether the logger then restarted.
 data Sending { fate: Fate, restart: Restart? }
@@ -382,6 +382,7 @@ table restart_line(restart: Restart) -> Str {
   :cut_short      => "R,no\n"
   :lacks_its_mark => "?,no clock,watchdog;\n"
   :on_a_cut_line  => "P,2026-11R;\n"
+  :on_a_comment   => "# battery loR,watchdog;\n"
 }
 
 // The claims cover each step, and this covers the command that joins them and prints the result.

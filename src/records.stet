@@ -152,8 +152,20 @@ spec fn begins_as(line: [u8], kind: u8) -> Bool {
   text.size >= 2 and text[0] == kind and text[1] == ','
 }
 
+// The line ends in `R;`, or has `R,` in it and ends in `;`.
+spec fn has_restart_at_end(line: [u8]) -> Bool {
+  text = line.trim()
+  last = text.size - 1
+  last >= 1
+    and text[last] == ';'
+    and (text[last - 1] == 'R' or any at in 0..last { text[at] == 'R' and text[at + 1] == ',' })
+}
+
 // Adds a line's record to the log. A damaged line is left out, and the reason is returned.
 pub fn add_line(edit log: List<Record>, chain: Chain, line: [u8]) -> Damage? {
+  // A whole restart record is never lost, whatever it landed on.
+  claim if has_restart_at_end(line) { log == old log + [:restart] }
+
   // A restart line becomes a restart record, however it's damaged, as long as its R is left. So
   // does a damaged line that's lost the mark of its kind. Any other damaged line adds nothing.
   claim if is_blank_or_comment(line) {

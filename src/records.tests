@@ -94,6 +94,17 @@ test "a record that shares its line with anything before it is reported" {
   expect is_reported("{each(before, "# Buoy 7", "#")}\r{record}")
 }
 
+test "a whole restart that lands anywhere in any line is still one, and is reported" {
+  restart = each("R;", "R,;", "R,{noon},watchdog;", "R,watchdog; \r")
+  before =
+    each("# battery low; RV POLAR, leg 2", " #T,{noon},3,1;", "T,{noon},3,1;", "P,{noon},84,1;")
+  for kept in 2..=before.size {
+    expect log_of(before[..kept] + restart) == [:restart] and is_reported(before[..kept] + restart)
+  }
+
+  expect log_of("#{restart}") == [:restart] and is_reported("#{restart}")
+}
+
 test "but not a restart whose fields look a little like one, or a record that's commented out" {
   expect not is_reported(each("R,WDT,{noon};", "R,WDT,{noon},3,12.1,0;", "R,STOP,{noon},1;"))
   expect not is_reported(each("#T,{noon},1,-20.5,-19.25;", "# R;", "# Buoy 7\r"))
