@@ -2,8 +2,8 @@
 
 ## Rules that must always hold
 1. A missing or damaged line never shifts a reading to the wrong depth.
-2. Parts from either side of a restart record are never joined, and nor are parts of different
-   readings.
+2. Parts from either side of a restart record are never joined, even if it's a whole one that ends a
+   comment, and nor are parts of different readings.
 3. No line that could be read is lost: it's in one profile, and each profile gets one row.
 4. When temperatures are too uniform to show a boundary, the thickness is left unknown. It's never
    carried over from an earlier profile.

@@ -33,14 +33,17 @@ prints every row. 2 means a wrong option or a file that can't be read, and 3 tha
   what's left. A value has at most 4 decimals, and is empty if the sensor didn't answer.
 - `P,time,latitude,longitude;` is a position, in degrees north and east, with at most 6 decimals.
 - `R;` is a restart. It may have more fields, which are ignored.
+- A line that begins with `#` is a comment, so a `T` or `P` record can be commented out. A restart
+  can't: a comment that ends in `R;`, or has `R,` in it and ends in `;`, is reported as damaged and
+  counts as a restart.
 
 Lines end in LF or CR LF. Times are RFC 3339. The closing `;` shows that a line wasn't cut short.
 
 The log has no boot counter or checksum, so a restart record that vanishes without trace isn't
-noticed, and nor is one that ends up in a comment, or whose `R` is changed to `T`, `P` or `#`. If the
-next reading has the very same time and none of the same parts, the two are joined. Nor is a digit
-noticed that's changed to another in a part number. A record that runs on from a comment is taken for
-part of it, and isn't reported.
+noticed, and nor is one that lands in a comment and is itself cut short, or whose `R` is changed to
+`T`, `P` or `#`. If the next reading has the very same time and none of the same parts, the two are
+joined. Nor is a digit noticed that's changed to another in a part number. A `T` or `P` record that
+runs on from a comment is taken for part of it, and isn't reported.
 
 ## The rows
 
@@ -105,8 +108,10 @@ the value is out of place. NOTES.md has the rules. These are their limits:
   line, which has to end in `;` and have just the right number of values. In a profile, each sensor
   has the value from the line that covers it, or none if there's no such line. So a missing line
   shifts nothing.
-- A line with an `R` in it becomes a restart record, whole or damaged. So does a damaged line that
-  doesn't begin with `T,` or `P,`. Blank lines and comments add nothing, even with an `R` in them.
+- A comment that ends in a whole restart record is reported, and becomes a restart record. Blank lines
+  add nothing, and nor do other comments, unless they have a CR inside. Any other line with an `R` in
+  it becomes a restart record, whole or damaged. So does a damaged line that doesn't begin with `T,`
+  or `P,`.
 - No profile spans a restart record, or has parts with different times. One only ends at a restart,
   at a part that has another time or contradicts it, or with the log.
 - Every part that was read is in exactly one profile, and each profile gets one row, in order. There

@@ -15,6 +15,7 @@ pub table Damage  | message: Str {
   unknown_kind    | "not a T, P or R record"
   cut_short       | "no ; at the end"
   run_together    | "more than one record on the line"
+  hidden_restart  | "a comment that ends in a restart record"
   field_count     | "wrong number of fields"
   bad_time        | "the time isn't like 2026-11-03T06:00:00Z"
   bad_part_number | "the chain has no such part (see --sensors and --per-line)"
@@ -102,6 +103,7 @@ fn read_record(chain: Chain, raw_line: [u8]) -> Record? {
 
   // If a log's lines end in a bare CR, they all arrive as one, which may begin like a comment.
   if trimmed.starts_with("#") and trimmed.has('\r') { fail Damage.run_together }
+  if trimmed.starts_with("#") and ends_in_restart(trimmed) { fail Damage.hidden_restart }
   if trimmed.is_empty() or trimmed.starts_with("#") { return none }
 
   line = trimmed.utf8_lossy()
@@ -121,6 +123,11 @@ fn read_record(chain: Chain, raw_line: [u8]) -> Record? {
     ["T" | "P", ..] => fail Damage.field_count
     else => fail Damage.unknown_kind
   }
+}
+
+// The power can fail in the middle of a comment too, and the restart record then lands on its end.
+fn ends_in_restart(comment: [u8]) -> Bool {
+  comment.ends_with("R;") or (comment.contains("R,") and comment.ends_with(";"))
 }
 
 // Says whether a damaged line has to be taken for a restart. When the power fails in the middle of
@@ -144,7 +151,7 @@ fn ends_in_another_record(chain: Chain, line: [u8]) -> Bool {
 
 spec fn is_blank_or_comment(line: [u8]) -> Bool {
   text = line.trim()
-  text.size == 0 or (text[0] == '#' and not text.has('\r'))
+  text.size == 0 or (text[0] == '#' and not text.has('\r') and not has_restart_at_end(line))
 }
 
 spec fn begins_as(line: [u8], kind: u8) -> Bool {
@@ -165,6 +172,9 @@ spec fn has_restart_at_end(line: [u8]) -> Bool {
 pub fn add_line(edit log: List<Record>, chain: Chain, line: [u8]) -> Damage? {
   // A whole restart record is never lost, whatever it landed on.
   claim if has_restart_at_end(line) { log == old log + [:restart] }
+
+  // One that landed on a comment is reported too.
+  claim if has_restart_at_end(line) and line.trim()[0] == '#' { result is not none }
 
   // A restart line becomes a restart record, however it's damaged, as long as its R is left. So
   // does a damaged line that's lost the mark of its kind. Any other damaged line adds nothing.

@@ -107,5 +107,11 @@ test "a whole restart that lands anywhere in any line is still one, and is repor
 
 test "but not a restart whose fields look a little like one, or a record that's commented out" {
   expect not is_reported(each("R,WDT,{noon};", "R,WDT,{noon},3,12.1,0;", "R,STOP,{noon},1;"))
-  expect not is_reported(each("#T,{noon},1,-20.5,-19.25;", "# R;", "# Buoy 7\r"))
+  expect not is_reported(each("#T,{noon},1,-20.5,-19.25;", "# Buoy 7\r"))
+}
+
+test "a comment only counts as a restart if it ends in a whole one, even one that's commented out" {
+  expect read_line(each("# R;", "# RV POLAR;", "#R,{noon},watchdog;")) fails :hidden_restart
+  comment = each("# RV ODEN;", "# POLAR, leg 2", "# R; then more", "# r;", "#P,{noon},84.5,10;")
+  expect log_of(comment) == [] and not is_reported(comment)
 }
