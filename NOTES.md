@@ -23,6 +23,7 @@
 - A reading's parts may come in any order, but not mixed with another reading's. A part that's
   repeated exactly is ignored, and one that contradicts its profile starts a new one.
 - Rows are in the log's order. Each gets the nearer in time of the positions before and after it.
+- `mild` comes after `uniform`, `unclear` or `bare_ice`, and before all other marks.
 
 **Sensors**
 - A sensor that repeats its value is stuck if the nearest sensor that changed, above or below it,
@@ -37,9 +38,10 @@
 - A sensor in the sea is stuck if it holds a value that's 1 °C from the seawater above it. That
   takes three sensors of seawater, and one above them that's 1 °C different, or they could be air.
   For a value that's 5 °C off, one sensor of seawater will do, with one above it that's 1 °C colder.
-- A sensor that holds a value above -1 °C and at most 0.5 °C is also stuck if its last good reading
-  was at least 1 °C colder, and a good sensor above it read -12 °C or colder in the first profile with
-  that value. Here "good" is what `--temperatures` prints, so a spike or a stuck value is passed over.
+- A sensor that holds a value above -1 °C and at most 0.5 °C, for `--stuck-after` readings, is also
+  stuck if its last good reading before that was at least 1 °C colder, and a good sensor above it read
+  -12 °C or colder in the first profile with that value. Here "good" is what `--temperatures` prints,
+  so a spike or a stuck value is passed over.
 - A stuck sensor is marked from its first repeated value, and trusted again once it changes. So a
   longer log can change earlier rows.
 - A spike is more than 0.5 °C from the median of itself and its neighbors, and in line with none of

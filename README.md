@@ -40,10 +40,10 @@ prints every row. 2 means a wrong option or a file that can't be read, and 3 tha
 Lines end in LF or CR LF. Times are RFC 3339. The closing `;` shows that a line wasn't cut short.
 
 The log has no boot counter or checksum, so a restart record that vanishes without trace isn't
-noticed, and nor is one that lands in a comment and is itself cut short, or whose `R` is changed to
-`T`, `P` or `#`. If the next reading has the very same time and none of the same parts, the two are
-joined. Nor is a digit noticed that's changed to another in a part number. A `T` or `P` record that
-runs on from a comment is taken for part of it, and isn't reported.
+noticed, and nor is one whose `R` is changed to `T`, `P` or `#`, or one in a comment that's cut short or
+has a space after its `R`. If the next reading has the very same time and none of the same parts, the
+two are joined. Nor is a digit noticed that's changed to another in a part number. A `T` or `P` record
+that runs on from a comment is taken for part of it, and isn't reported.
 
 ## The rows
 
@@ -75,10 +75,20 @@ rules.
 **Snow that holds fewer than two sensors** may be unknown, taken for bare ice, or placed only to the
 nearest sensor on each side. If it's taken for bare ice, the ice can be two spacings too thick.
 
-**A few thicknesses in autumn and spring are far off, and have no mark.** In autumn, cold that has
-gone only a little way down can pass for thin ice. In spring, a bend inside deep snow can pass for the
-top of the ice. In 48 simulated years, about one ice thickness in 800 was 0.3 m or more off, some by
-more than a meter. Thin ice is printed all the same, since young ice matters.
+**`mild` warns that a thickness may be far off,** as a few are in autumn and spring. In autumn, cold
+that has gone only a little way down can pass for thin ice. In spring, a bend inside deep snow can pass
+for the top of the ice. One profile can't settle that, and thin ice is printed all the same, since
+young ice matters. A row also gets the mark if its cold readings were lost.
+
+**A row without `mild` can still be about 0.4 m off.** These are the thicknesses with no jump mark on
+either side, in 180 simulated years, as `slow/accuracy.py tmp/icebuoy` measures them:
+
+| | How many | 95% were within | 0.3 m or more off | The worst |
+|-|-:|-:|-:|-:|
+| Ice, without `mild` | 91,003 | 0.04 m | 15 | 0.43 m |
+| Ice, with `mild` | 4,092 | 0.10 m | 105 | 1.79 m |
+| Snow, without `mild` | 90,052 | 0.05 m | 21 | 0.40 m |
+| Snow, with `mild` | 5,381 | 0.13 m | 117 | 1.37 m |
 
 **Snow 0.6 m deep or more, on ice that's almost as warm as the sea,** leaves the top of the ice empty.
 One profile can't tell that bend from the bottom of the ice.
@@ -119,6 +129,8 @@ the value is out of place. NOTES.md has the rules. These are their limits:
 - A row's depths come from its own good readings alone, so none is carried over. What a stuck or
   rejected sensor reads makes no difference to them. Which readings are good does depend on the
   whole log, and on the values of failed neighbors.
+- A row has the mark `mild` just when it has a top or a bottom of the ice, and none of its good
+  readings is -12 °C or colder.
 - A sensor that reads seawater is only called stuck if, while it held that value, one beneath it read
   at least 1 °C colder. That one is within 0.2 m, rounded up to whole spacings. That it hadn't failed
   itself is only tested, and three or more that drift side by side can still mislead.
@@ -141,7 +153,7 @@ Stet's own reading of a number or a time as right, and say nothing of a run that
 - Passing each line to the reader, and writing the CSV. The whole command is compared with a model,
   on drawn logs with restarts and with lost, cut and repeated lines.
 - That a sound line is accepted and isn't taken for a restart, and everything about positions.
-- Finding failed sensors, and the marks.
+- Finding failed sensors, including those at 0 °C. The other marks, and the order of the marks.
 - Finding the boundaries at all and in the right place, and telling the bottom of the ice from its
   top. On drawn profiles of thin snow and bare ice, a sensor may be 1 cm on the wrong side of a
   boundary. It may be further only if it matches both layers, and then 2 cm, or 4 cm with noise, or
