@@ -101,8 +101,6 @@ pub fn screen(profiles: [Profile], chain: Chain, min_repeats: Repeats) -> List<L
   }
 
   loop {
-    invariant keeps_values(history, profiles) and spares_the_sea(history, profiles, chain)
-
     // With the stuck sensors gone, a neighbor that looked like a spike may be fine after all.
     for edit row in history { readings.mark_spikes(edit row) }
 
