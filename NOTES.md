@@ -23,7 +23,6 @@
 - A reading's parts may come in any order, but not mixed with another reading's. A part that's
   repeated exactly is ignored, and one that contradicts its profile starts a new one.
 - Rows are in the log's order. Each gets the nearer in time of the positions before and after it.
-- `mild` comes after `uniform`, `unclear` or `bare_ice`, and before all other marks.
 
 **Sensors**
 - A sensor that repeats its value is stuck if the nearest sensor that changed, above or below it,

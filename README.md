@@ -50,7 +50,7 @@ that runs on from a comment is taken for part of it, and isn't reported.
 `surface_m`, `ice_top_m` and `ice_bottom_m` are depths below the top sensor, and `snow_m` and `ice_m`
 are the thicknesses between them. **An empty cell means unknown.** The three lists of sensors count
 from 1 at the top, as in `3 17..24`. A rejected sensor gave a spike, or a value outside -80 to 60 °C.
-`marks` is `ok`, or some of these:
+`marks` is `ok`, or some of these, in this order:
 
 | Mark | Meaning |
 |-|-|
