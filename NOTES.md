@@ -10,10 +10,15 @@
 5. A sensor that's known to have failed never places a boundary, and a sensor isn't called stuck just because the sea
    keeps it at one temperature.
 6. The snow lies above the ice, and no thickness is negative.
-7. No printed surface has a sensor that's plainly in the air below it, and no printed top of the ice
-   has one that's plainly in the ice above it. Such a depth is left empty, and never moved. A depth
-   that no sensor contradicts isn't emptied with it.
+7. No printed surface has a sensor that's plainly in the air below it, and no top of the ice that's
+   a profile's own has one that's plainly in the ice above it. Such a depth is left empty, and never
+   moved. A depth that no sensor contradicts isn't emptied with it. A given top isn't checked.
 8. A row with a top or bottom of the ice, and no good reading as cold as -12 °C, always says `mild`.
+9. A top that's given by `--ice-top` is never used before its start, or from the thaw that ends it
+   onward.
+10. A row says `given_top` just when a given top supplied its top. Every other printed depth is the
+    one that the row has without the option.
+11. With a given top too, a profile that's too uniform gives no thickness, and no thickness is negative.
 
 ## Other rules
 **Lines**
@@ -68,4 +73,16 @@
   seawater, and it's 0.6 m or more below the last sensor before the slope. That bend is the bottom.
 - Two depths agree if they're within 6 cm, plus 2 cm for each day between them. A depth is a jump if
   at least three others disagree, and they outnumber the rest by more than two to one. An emptied
-  depth has no say, and nor has one that's more than 120 rows away.
+  or replaced depth has no say, and nor has a given top, or a depth that's more than 120 rows away.
+
+**Given tops**
+- The depth is read as `--spacing` is, so `0.5000` and `5e-1` are 0.5. The profile number is digits
+  alone, and may be of any size.
+- While a given top is in force, a profile keeps its own depths if it's too uniform, or if its own top
+  is within 0.06 m of the given one. Otherwise it gets the given top, and loses a surface that's below
+  that, or a bottom that's at or above it. So a given top right at the surface makes `bare_ice`.
+- The ice at a given top is read by the first good sensor at or below it, however far down that is. It
+  has frozen once that's colder than -2.5 °C. After that, it thaws when that's warmer than -1 °C and
+  no good reading is -12 °C or colder. Each given top has to freeze for itself, from its own start.
+- A thaw gets a warning. So does a given top that replaced more tops than it agreed with. Warnings
+  come before the rows, in the order of the given tops, and name one as in `--ice-top 0.500@1`.
