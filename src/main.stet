@@ -2,6 +2,7 @@
 import cli
 import io
 import ./chain { Chain, SensorCount, Spacing }
+import ./given
 import ./records { Record }
 import ./report
 import ./screening { Repeats }
@@ -9,15 +10,18 @@ import ./survey
 
 // Assembles an ice buoy's temperature profiles.
 data Options {
-  log: cli.FileOrDash?,      // the logger's file (standard input if there's none)
-  sensors: SensorCount,      // how many thermometers the chain has
-  per_line: SensorCount,     // how many temperatures the logger writes on a full line
-  spacing: Spacing,          // the distance between thermometers, in meters
+  log: cli.FileOrDash?,  // the logger's file (standard input if there's none)
+  sensors: SensorCount,  // how many thermometers the chain has
+  per_line: SensorCount,  // how many temperatures the logger writes on a full line
+  spacing: Spacing,  // the distance between thermometers, in meters
   stuck_after: Repeats = 6,  // how many equal readings in a row make a sensor suspect
-  temperatures: Bool,        // print every reading, in place of one row for each profile
+  ice_top: List<Text>,  // the measured depth of the top of the ice, from that profile until a thaw
+  temperatures: Bool,  // print every reading, in place of one row for each profile
 }
 
-Options is cli.Cli { log as "LOG", spacing as "--spacing METERS" }
+Options is cli.Cli {
+  log as "LOG", spacing as "--spacing METERS", ice_top as "--ice-top METERS[@PROFILE]"
+}
 
 data Input { log: List<Record>, has_damage: Bool }
 
@@ -51,6 +55,10 @@ fn print_results(log: [Record], chain: Chain, options: Options) {
 fn main() -> u8 {
   options = cli.read<Options>("icebuoy") catch e { return cli.report(e) }
   chain = Chain { sensors: options.sensors, per_line: options.per_line, spacing: options.spacing }
+  _sheet = given.read_sheet(options.ice_top, chain) catch e {
+    return cli.report(cli.invalid("icebuoy", e.message))
+  }
+
   input = read_input(options.log, chain) catch e { return io.report(2, "icebuoy: {e}") }
   print_results(input.log, chain, options) catch e {
     return io.report(3, "icebuoy: output was lost: {e}")

@@ -103,6 +103,17 @@ test "a missing file or a wrong option exits with 2" with scenarios {
   })
 }
 
+test "a wrong --ice-top exits with 2, names the option and prints no rows" with scenarios {
+  value = each("2.301", "-0.1", "0.5001", "0.5@0", "0.5@2 --ice-top 0.6@2", "")
+  mode = each("", "--temperatures ")
+  with_tool(() => {
+    printed =
+      run_command("{example_chain} {mode}--ice-top {value}", input: example_log.utf8_lossy())
+    expect printed.exit_code == 2 and printed.stdout == ""
+    expect printed.stderr.contains("--ice-top")
+  })
+}
+
 test "a reader that goes away ends the tool with 141" with scenarios {
   with_tool(() => {
     process = start_command("{three} log")
