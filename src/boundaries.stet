@@ -120,6 +120,10 @@ fn confirm_all(proposal: Proposal, samples: [Sample], chain: Chain) -> Boundarie
   found
 }
 
+pub fn is_too_uniform(profile: [Reading]) -> Bool {
+  not is_cold_enough(readings.good_samples(profile))
+}
+
 // The top of the ice shows by the heat that flows up through it from the sea. Without that, a bend
 // is only how far a night's cold has gone into wet snow.
 fn is_cold_enough(samples: [Sample]) -> Bool {

@@ -1,9 +1,23 @@
 // The tops of the ice that are given by `--ice-top`, from the deployment sheet.
 import big
+import ./boundaries { Boundaries }
 import ./chain { Chain, Meters }
+import ./readings { Reading }
 
 // Each given depth, by the number of the profile at which it starts. Profiles count from 1.
 pub type Sheet = Map<Int, Meters>
+
+pub data Top { depth: Meters, start: Int }
+
+// Where a row's top of the ice comes from.
+pub type Source =
+  | own        // No given top is in force, or the profile is too uniform to use it.
+  | confirmed  // The profile's own top is close to the given one, and stands.
+  | filled     // The profile shows no top, and gets the given one.
+  | replaced   // The profile shows another top, and gets the given one.
+
+// A profile's own top stands if it's at most this far from the given one.
+const tolerance: Meters = 0.06
 
 pub table Mistake | message: LogLine {
   bad_depth       | "--ice-top needs a depth from 0 to the last sensor's, with at most 3 decimals"
@@ -30,4 +44,27 @@ pub fn read_sheet(values: [Text], chain: Chain) -> Sheet {
   }
 
   sheet
+}
+
+// For each profile, finds the latest given top that has started.
+pub fn follow(sheet: Sheet, history: [List<Reading>]) -> List<Top?> {
+  var tops = List<Top?>(), latest: Top? = none
+  for at in 0..history.size {
+    if sheet.get(at + 1) is some(depth) { latest = Top { depth, start: at + 1 } }
+    tops.push(latest)
+  }
+
+  tops
+}
+
+// Returns the depths to print, for a profile with the depths `own`, under the top that's in force.
+pub fn apply(in_force: Meters?, own: Boundaries, profile: [Reading]) -> (Boundaries, Source) {
+  top = in_force else return (own, :own)
+  if boundaries.is_too_uniform(profile) { return (own, :own) }
+  if own.ice_top is some(seen) and (seen - top).abs() <= tolerance { return (own, :confirmed) }
+
+  var printed = Boundaries { ..own, ice_top: top }
+  if own.surface is some(surface) and surface > top { printed.surface = none }
+  if own.ice_bottom is some(bottom) and bottom <= top { printed.ice_bottom = none }
+  (printed, if own.ice_top is none { :filled } else { :replaced })
 }

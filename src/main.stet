@@ -2,7 +2,7 @@
 import cli
 import io
 import ./chain { Chain, SensorCount, Spacing }
-import ./given
+import ./given { Sheet }
 import ./records { Record }
 import ./report
 import ./screening { Repeats }
@@ -39,8 +39,8 @@ fn read_input(file: cli.FileOrDash?, chain: Chain) -> Input {
   Input { log, has_damage }
 }
 
-fn print_results(log: [Record], chain: Chain, options: Options) {
-  rows = survey.survey(log, chain, options.stuck_after)
+fn print_results(log: [Record], chain: Chain, sheet: Sheet, options: Options) {
+  rows = survey.survey(log, chain, options.stuck_after, sheet)
   io.with_stdout(add => {
     if options.temperatures {
       add(report.temperatures_header)
@@ -55,12 +55,12 @@ fn print_results(log: [Record], chain: Chain, options: Options) {
 fn main() -> u8 {
   options = cli.read<Options>("icebuoy") catch e { return cli.report(e) }
   chain = Chain { sensors: options.sensors, per_line: options.per_line, spacing: options.spacing }
-  _sheet = given.read_sheet(options.ice_top, chain) catch e {
+  sheet = given.read_sheet(options.ice_top, chain) catch e {
     return cli.report(cli.invalid("icebuoy", e.message))
   }
 
   input = read_input(options.log, chain) catch e { return io.report(2, "icebuoy: {e}") }
-  print_results(input.log, chain, options) catch e {
+  print_results(input.log, chain, sheet, options) catch e {
     return io.report(3, "icebuoy: output was lost: {e}")
   }
 

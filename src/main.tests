@@ -437,3 +437,114 @@ test "whatever happens to the lines, each value is printed once, at its own dept
     expect run_command(five, input: input).stdout.lines().size == 1 + profiles
   })
 }
+
+// A profile on the example's chain: its day, and its lines. An empty line was lost.
+type Dated = (Text, List<Text>)
+
+// Checks each profile's row from `surface_m` on.
+fn expect_given(tops: Str, profiles: [Dated], rows: [Text]) {
+  var input = "", stdout: Text = report.summary_header
+  for at, (day, parts) in profiles {
+    stamp = "{day}T00:00:00Z"
+    input.add("P,{stamp},85,10;\n")
+    for index, values in parts {
+      if not values.is_empty() { input.add("T,{stamp},{index + 1},{values};\n") }
+    }
+
+    stdout.add("{at + 1},{stamp},85,10,{stamp},{rows[at]}\n")
+  }
+
+  with_tool(() => {
+    expect run_command("{example_chain} {tops}", input: input) == CommandResult { stdout }
+  })
+}
+
+fn in_january(profiles: [List<Text>]) -> List<Dated> {
+  List.filled_by(profiles.size, at => ("2027-01-0{at + 1}", profiles[at]))
+}
+
+const sea = "-1.8,-1.8,-1.8,-1.8,-1.8,-1.8,-1.8,-1.8"
+
+// These two show the surface at 0.3 m, the top of the ice at 0.5 m and its bottom at 1.5 m.
+const snowy: List<Text> = [
+  "-25.8,-25.8,-25.8,-25.8,-18.8,-11.8,-10.8,-9.8",
+  "-8.8,-7.8,-6.8,-5.8,-4.8,-3.8,-2.8,-1.8",
+  sea,
+]
+
+const snowy_and_colder: List<Text> = [
+  "-28.2,-28.2,-28.2,-28.2,-20.5,-12.8,-11.7,-10.6",
+  "-9.5,-8.4,-7.3,-6.2,-5.1,-4,-2.9,-1.8",
+  sea,
+]
+
+// The same ice, under snow that's too thin to show its top.
+const thin_snow: List<Text> = [
+  "-28.8,-28.8,-28.8,-28.8,-28.8,-21.8,-19.8,-17.8",
+  "-15.8,-13.8,-11.8,-9.8,-7.8,-5.8,-3.8,-1.8",
+  sea,
+]
+
+test "a given top fills in for thin snow and for a lost line" with scenarios {
+  profiles: List<List<Text>> = [
+    snowy,
+    thin_snow,
+    [snowy_and_colder[0], "", sea],
+    ["", snowy[1], sea],
+  ]
+  expect_given("--ice-top 0.5", in_january(profiles), [
+    "0.300,0.500,1.500,0.200,1.000,,,,ok",
+    ",0.500,1.500,,1.000,,,,unclear given_top",
+    "0.300,0.500,,0.200,,9..16,,,unclear incomplete",
+    ",0.500,1.500,,1.000,1..8,,,unclear mild given_top incomplete",
+  ])
+}
+
+test "each given top ends the one before, and replaces a top over 0.06 m away" with scenarios {
+  tops = "--ice-top 0.56 --ice-top 0.561@2 --ice-top 0.44@3"
+  expect_given(tops, in_january([snowy, snowy_and_colder, snowy]), [
+    "0.300,0.500,1.500,0.200,1.000,,,,ok",
+    "0.300,0.561,1.500,0.261,0.939,,,,given_top top_differs",
+    "0.300,0.500,1.500,0.200,1.000,,,,ok",
+  ])
+}
+
+test "a given top takes thin snow out of what passed for bare ice" with scenarios {
+  profiles: List<List<Text>> = [
+    [
+      "-17.8,-17.8,-17.8,-17.8,-16.49,-14.99,-14.06,-13.12",
+      "-12.19,-11.25,-10.31,-9.38,-8.44,-7.51,-6.57,-5.64",
+      "-4.7,-3.76,-2.83,-1.89,-1.8,-1.8,-1.8,-1.8",
+    ],
+    [
+      "-25.8,-25.8,-25.8,-25.8,-25.8,-24.36,-22.76,-21.16",
+      "-19.56,-17.96,-16.36,-14.76,-13.16,-11.56,-9.96,-8.36",
+      "-6.76,-5.16,-3.56,-1.96,-1.8,-1.8,-1.8,-1.8",
+    ],
+    [
+      "-27.8,-27.8,-27.8,-27.8,-27.8,-26.24,-24.51,-22.77",
+      "-21.04,-19.31,-17.57,-15.84,-14.11,-12.37,-10.64,-8.91",
+      "-7.17,-5.44,-3.71,-1.97,-1.8,-1.8,-1.8,-1.8",
+    ],
+  ]
+  expect_given("--ice-top 0.41", in_january(profiles), [
+    "0.313,0.410,1.910,0.097,1.500,,,,given_top top_differs",
+    "0.410,0.410,1.910,0.000,1.500,,,,bare_ice",
+    "0.410,0.410,1.910,0.000,1.500,,,,bare_ice",
+  ])
+}
+
+test "a given top waits for its start, and empties a depth that crosses it" with scenarios {
+  profiles = in_january([snowy, snowy_and_colder, snowy, snowy_and_colder, snowy])
+  expect_given("--ice-top 0.2@2 --ice-top 1.5@5", profiles, [
+    "0.300,0.500,1.500,0.200,1.000,,,,ok",
+    ",0.200,1.500,,1.300,,,,unclear given_top top_differs",
+    ",0.200,1.500,,1.300,,,,unclear given_top top_differs",
+    ",0.200,1.500,,1.300,,,,unclear given_top top_differs",
+    "0.300,1.500,,1.200,,,,,unclear given_top top_differs",
+  ])
+}
+
+test "a top that starts past the end of the log changes nothing" with scenarios {
+  expect_given("--ice-top 0.5@2", in_january([thin_snow]), [",,1.500,,,,,,unclear"])
+}

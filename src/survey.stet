@@ -2,6 +2,7 @@
 import ./assembly { Profile }
 import ./boundaries { Boundaries }
 import ./chain { Celsius, Chain, Meters }
+import ./given { Sheet, Source }
 import ./readings { Reading, Temperature }
 import ./records { Fix, Record }
 import ./screening { Repeats }
@@ -13,6 +14,8 @@ pub type Mark =
   | unclear
   | bare_ice
   | mild
+  | given_top
+  | top_differs
   | incomplete
   | bad_sensors
   | restart
@@ -46,18 +49,25 @@ spec fn is_mild(found: Boundaries, screened: [Reading]) -> Bool {
   }
 }
 
-pub fn survey(log: [Record], chain: Chain, min_repeats: Repeats) -> List<Row> {
+pub fn survey(
+  log: [Record],
+  chain: Chain,
+  min_repeats: Repeats,
+  sheet: Sheet = Sheet(),
+) -> List<Row> {
   // Each profile gets one row, in order, in which each sensor has its own value and place.
   spec assembled = assembly.assemble(log, chain.sensors)
   claim result.size == assembled.size and every at, row in result {
     row.time == assembled[at].time and screening.is_reading_of(row.readings, assembled[at])
   }
 
-  // The readings are judged by the whole log, but a row's depths come from its own readings alone.
+  // The readings are judged by the whole log, but a row's depths come from its own readings alone,
+  // unless a top is given.
   spec judged = screening.screen(assembled, chain, min_repeats)
   claim every at, row in result { row.readings == judged[at] }
   claim every row in result {
-    row.readings.size == chain.sensors and row.boundaries == boundaries.locate(row.readings, chain)
+    row.readings.size == chain.sensors
+      and (row.marks.has(:given_top) or row.boundaries == boundaries.locate(row.readings, chain))
   }
 
   claim every row in result {
@@ -67,6 +77,7 @@ pub fn survey(log: [Record], chain: Chain, min_repeats: Repeats) -> List<Row> {
   profiles = assembly.assemble(log, chain.sensors)
   history = screening.screen(profiles, chain, min_repeats)
   fixes = find_fixes(log)
+  tops = given.follow(sheet, history)
 
   var rows = List<Row>(), latest = List<Temperature?>.filled(chain.sensors, none)
   for index, screened in take history {
@@ -76,9 +87,11 @@ pub fn survey(log: [Record], chain: Chain, min_repeats: Repeats) -> List<Row> {
 
     profile = profiles[index]
     fix = nearest_fix(fixes, profile)
-    found = boundaries.locate(screened, chain)
+    own = boundaries.locate(screened, chain)
+    (found, source) = given.apply(tops[index]?.depth, own, screened)
     marks = boundary_marks(found, screened)
       + weather_marks(found, screened)
+      + source_marks(source)
       + sensor_marks(screened)
       + logger_marks(log, profiles, index)
       + change_marks(screened, edit latest)
@@ -88,20 +101,25 @@ pub fn survey(log: [Record], chain: Chain, min_repeats: Repeats) -> List<Row> {
     rows.push(Row { time: profile.time, fix, readings: screened, boundaries: found, marks })
   }
 
-  mark_jumps(edit rows, :surface_jump, found => found.surface)
-  mark_jumps(edit rows, :ice_top_jump, found => found.ice_top)
-  mark_jumps(edit rows, :ice_bottom_jump, found => found.ice_bottom)
+  mark_jumps(edit rows, :surface_jump, row => row.boundaries.surface)
+  mark_jumps(edit rows, :ice_top_jump, seen_top)
+  mark_jumps(edit rows, :ice_bottom_jump, row => row.boundaries.ice_bottom)
   rows
 }
 
+// A given top isn't a sighting, so it neither jumps nor outvotes a top that was seen.
+fn seen_top(row: Row) -> Meters? {
+  if row.marks.has(:given_top) { none } else { row.boundaries.ice_top }
+}
+
 // A depth that jumped is marked and not changed, since ice does sometimes ridge or raft overnight.
-fn mark_jumps(edit rows: [Row], mark: Mark, depth_of: fn(Boundaries) -> Meters?) {
+fn mark_jumps(edit rows: [Row], mark: Mark, depth_of: fn(Row) -> Meters?) {
   claim every at, row in rows { row == Row { ..(old rows)[at], marks: row.marks } }
   claim every at, row in rows {
     if mark != :mild { row.marks.has(:mild) == (old rows)[at].marks.has(:mild) }
   }
 
-  track = rows.map(row => Sighting { time: row.time, depth: depth_of(row.boundaries) })
+  track = rows.map(row => Sighting { time: row.time, depth: depth_of(row) })
   for at, is_jump in tracking.find_jumps(track) {
     if is_jump { rows[at].marks.push(mark) }
   }
@@ -146,6 +164,12 @@ fn weather_marks(found: Boundaries, screened: [Reading]) -> List<Mark> {
 
   shows_ice = found.ice_top is not none or found.ice_bottom is not none
   if shows_ice and not readings.shows_hard_frost(screened) { [:mild] } else { [] }
+}
+
+table source_marks(source: Source) -> List<Mark> {
+  :own or :confirmed => []
+  :filled            => [:given_top]
+  :replaced          => [:given_top, :top_differs]
 }
 
 fn sensor_marks(screened: [Reading]) -> List<Mark> {

@@ -110,3 +110,40 @@ test "whatever is lost or rejected, a row is unchanged just when the chain stood
   rows = survey(log, Chain { sensors: 30, per_line: 30, spacing: 0.1 }, 6)
   expect rows[1..].map(row => row.marks.has(:unchanged)) == hours.map(event => event is not :cooled)
 }
+
+const thirty = Chain { sensors: 30, per_line: 30, spacing: 0.1 }
+
+// The profiles are an hour apart, and each has its surface and its top at these sensors.
+fn marks_under(sheet: [(Int, Meters)], layers: [(Int, Int)]) -> List<List<Mark>> {
+  var log = fix_at(0)
+  for index, (surface, top) in layers { log.push(winter_at(index, 20, surface, top)) }
+  rows = survey(log, thirty, 99, Map.of_pairs(sheet))
+  rows.map(row => row.marks.filter(mark => mark != :unchanged))
+}
+
+test "a given top never jumps, however many tops disagree with it" {
+  marks = marks_under([(5, 0.9)], List.filled(5, (3, 6)))
+  expect marks == [[], [], [], [], [:given_top, :top_differs]]
+}
+
+test "neither a given top nor the top that it replaced can outvote another" {
+  marks = marks_under([(2, 0.9)], [(3, 6), (3, 7), (3, 7), (3, 7)])
+  expect marks[0].is_empty() and marks[1..].all(each => each == [:given_top, :top_differs])
+}
+
+test "a top that agrees with the given one still has its say, and can still jump" {
+  layers = [(3, 6), (3, 7), (3, 7), (3, 7)]
+  expect marks_under([(each(1, 2), 0.65)], layers) == [[:ice_top_jump], [], [], []]
+}
+
+test "a surface or a bottom that a given top emptied has no say" {
+  log = fix_at(0)
+    + [winter_at(0, 24, surface: 2), winter_at(1, 20), winter_at(2, 20), winter_at(3, 20)]
+  expect survey(log, thirty, 6)[0].marks == [:surface_jump, :ice_bottom_jump]
+  expect survey(log, thirty, 6, Map.of_pairs([(2, 0.1)]))[0].marks == [:ice_bottom_jump]
+  expect survey(log, thirty, 6, Map.of_pairs([(2, 2.0)]))[0].marks == [:surface_jump]
+}
+
+test "a given top right at the surface makes bare ice" {
+  expect marks_under([(1, 0.3)], [(3, 6)]) == [[:bare_ice, :given_top, :top_differs]]
+}
