@@ -1,13 +1,19 @@
 // The tops of the ice that are given by `--ice-top`, from the deployment sheet.
+//
+// The top stays put until summer melts it down, so a thaw ends a given top.
 import big
 import ./boundaries { Boundaries }
-import ./chain { Chain, Meters }
-import ./readings { Reading }
+import ./chain { Celsius, Chain, Meters }
+import ./readings { Reading, Temperature }
 
 // Each given depth, by the number of the profile at which it starts. Profiles count from 1.
 pub type Sheet = Map<Int, Meters>
 
-pub data Top { depth: Meters, start: Int }
+// A drill hole starts warm, so the ice has to freeze before it can thaw.
+pub type Ice = unfrozen | frozen | thawed
+
+// A given top, and the state of the ice at its depth as of some profile.
+pub data Top { depth: Meters, start: Int, ice: Ice }
 
 // Where a row's top of the ice comes from.
 pub type Source =
@@ -18,6 +24,9 @@ pub type Source =
 
 // A profile's own top stands if it's at most this far from the given one.
 const tolerance: Meters = 0.06
+
+const frozen_below: Celsius = -2.5
+const thawed_above: Celsius = -1
 
 pub table Mistake | message: LogLine {
   bad_depth       | "--ice-top needs a depth from 0 to the last sensor's, with at most 3 decimals"
@@ -46,20 +55,45 @@ pub fn read_sheet(values: [Text], chain: Chain) -> Sheet {
   sheet
 }
 
-// For each profile, finds the latest given top that has started.
-pub fn follow(sheet: Sheet, history: [List<Reading>]) -> List<Top?> {
+// For each profile, finds the latest given top that has started, and the state of the ice there.
+pub fn follow(sheet: Sheet, history: [List<Reading>], chain: Chain) -> List<Top?> {
   var tops = List<Top?>(), latest: Top? = none
-  for at in 0..history.size {
-    if sheet.get(at + 1) is some(depth) { latest = Top { depth, start: at + 1 } }
+  for at, profile in history {
+    if sheet.get(at + 1) is some(depth) { latest = Top { depth, start: at + 1, ice: :unfrozen } }
+    if edit latest is some(top) { top.ice = next_state(top, profile, chain) }
     tops.push(latest)
   }
 
   tops
 }
 
+fn next_state(top: Top, profile: [Reading], chain: Chain) -> Ice {
+  temperature = first_good_from(top.depth, profile, chain) else return top.ice
+  match top.ice {
+    :unfrozen if temperature < frozen_below => :frozen
+
+    // In a hard frost, a warm reading is a sensor that has failed.
+    :frozen if temperature > thawed_above and not readings.shows_hard_frost(profile) => :thawed
+    else => top.ice
+  }
+}
+
+fn first_good_from(depth: Meters, profile: [Reading], chain: Chain) -> Temperature? {
+  for sensor, reading in profile {
+    if reading is :good(temperature) and chain.depth_of(sensor) >= depth { return temperature }
+  }
+
+  none
+}
+
+// Returns the depth that's in force, if there is one.
+pub fn in_force(latest: Top?) -> Meters? {
+  if latest is some(top) and top.ice is not :thawed { top.depth } else { none }
+}
+
 // Returns the depths to print, for a profile with the depths `own`, under the top that's in force.
-pub fn apply(in_force: Meters?, own: Boundaries, profile: [Reading]) -> (Boundaries, Source) {
-  top = in_force else return (own, :own)
+pub fn apply(given_top: Meters?, own: Boundaries, profile: [Reading]) -> (Boundaries, Source) {
+  top = given_top else return (own, :own)
   if boundaries.is_too_uniform(profile) { return (own, :own) }
   if own.ice_top is some(seen) and (seen - top).abs() <= tolerance { return (own, :confirmed) }
 

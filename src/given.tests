@@ -55,3 +55,46 @@ test "a given top fills a gap, unless the good readings are too uniform" {
   )
   expect apply(0.5, own, uniform) == (own, :own)
 }
+
+const four = Chain { sensors: 4, per_line: 4, spacing: 0.1 }
+
+// The air is at 0 m, and the top of the ice at 0.1 m.
+fn ice_at(top: Temperature, air: Temperature = -5) -> List<Reading> {
+  [:good(air), :good(top), :good(-1.8), :good(-1.8)]
+}
+
+fn depths_in_force(sheet: [Text], history: [List<Reading>]) -> List<Meters?> {
+  follow(read_sheet(sheet, four), history, four).map(top => in_force(top))
+}
+
+test "a thaw ends a given top for good" {
+  history = [ice_at(-2.5001), ice_at(-1), ice_at(-0.9999), ice_at(-9)]
+  expect depths_in_force(["0.1"], history) == [0.1, 0.1, none, none]
+}
+
+test "warmth doesn't count until the ice has frozen, since the top's own start" {
+  expect depths_in_force(["0.1"], [ice_at(0), ice_at(-2.5), ice_at(0)]) == [0.1, 0.1, 0.1]
+  expect depths_in_force(["0.1@2"], [ice_at(-9), ice_at(0)]) == [none, 0.1]
+  expect depths_in_force(["0.1", "0.1@2"], [ice_at(-9), ice_at(0)]) == [0.1, 0.1]
+}
+
+test "the next top starts after a thaw, and freezes and thaws afresh" {
+  history = [ice_at(-9), ice_at(0), ice_at(0), ice_at(-9), ice_at(0)]
+  expect depths_in_force(["0.1", "0.05@3"], history) == [0.1, none, 0.05, 0.05, none]
+}
+
+test "there's no thaw while a good reading is -12 °C or colder" {
+  history = [ice_at(-9), ice_at(0, air: -12), ice_at(0, air: -11.9999)]
+  expect depths_in_force(["0.1"], history) == [0.1, 0.1, none]
+}
+
+test "the ice is read by the first good sensor at or below the top" {
+  history = [ice_at(-9), ice_at(0)]
+  expect depths_in_force([each("0.001", "0.1")], history)[1] is none
+  expect depths_in_force([each("0", "0.101")], history)[1] is not none
+
+  failed: Reading = each(:missing, :stuck(0), :spike(0), :out_of_range(85), :stuck(-20))
+  expect depths_in_force(["0.1"], [ice_at(-9), [:good(0), failed, :good(-2), :good(0)]])[1] == 0.1
+  expect depths_in_force(["0.1"], [ice_at(-9), [:good(0), failed, failed, failed]])[1] == 0.1
+  expect depths_in_force(["0.1"], [ice_at(-9), [:good(0), failed, failed, :good(0)]])[1] is none
+}

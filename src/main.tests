@@ -548,3 +548,109 @@ test "a given top waits for its start, and empties a depth that crosses it" with
 test "a top that starts past the end of the log changes nothing" with scenarios {
   expect_given("--ice-top 0.5@2", in_january([thin_snow]), [",,1.500,,,,,,unclear"])
 }
+
+const thin_snow_in_mild_air: List<Text> = [
+  "-9.8,-9.8,-9.8,-9.8,-9.8,-7.73,-7.13,-6.54",
+  "-5.95,-5.36,-4.76,-4.17,-3.58,-2.99,-2.39,-1.8",
+  sea,
+]
+
+test "a warm drill hole isn't a thaw, and uniform profiles still give no thickness" with scenarios {
+  autumn: List<Dated> = [
+    (
+      "2026-09-01",
+      ["0,0,0,0,0,-0.2,-0.36,-0.52", "-0.68,-0.84,-1,-1.16,-1.32,-1.48,-1.64,-1.8", sea],
+    ),
+    (
+      "2026-09-10",
+      [
+        "-2.4,-2.4,-2.4,-2.4,-2.4,-1.2,-1.26,-1.32",
+        "-1.38,-1.44,-1.5,-1.56,-1.62,-1.68,-1.74,-1.8",
+        sea,
+      ],
+    ),
+    ("2026-10-10", thin_snow_in_mild_air),
+    (
+      "2026-10-20",
+      [
+        "-2.4,-2.4,-2.4,-2.4,-2.4,-2.2,-2.16,-2.12",
+        "-2.08,-2.04,-2,-1.96,-1.92,-1.88,-1.84,-1.8",
+        sea,
+      ],
+    ),
+    ("2026-12-01", thin_snow),
+  ]
+  expect_given("--ice-top 0.5", autumn, [
+    ",,,,,,,,uniform",
+    ",,,,,,,,uniform",
+    ",0.500,1.500,,1.000,,,,unclear mild given_top",
+    ",,,,,,,,uniform",
+    ",0.500,1.500,,1.000,,,,unclear given_top",
+  ])
+}
+
+test "after a thaw, no top is given until the next one starts" with scenarios {
+  year: List<Dated> = [
+    ("2027-03-01", thin_snow),
+    (
+      "2027-06-01",
+      [
+        "-0.5,-0.5,-0.5,-0.5,-0.5,-1,-1.08,-1.16",
+        "-1.24,-1.32,-1.4,-1.48,-1.56,-1.64,-1.72,-1.8",
+        sea,
+      ],
+    ),
+    ("2027-06-10", thin_snow_in_mild_air),
+    (
+      "2027-07-01",
+      ["0,0,0,0,0,-0.9,-0.99,-1.08", "-1.17,-1.26,-1.35,-1.44,-1.53,-1.62,-1.71,-1.8", sea],
+    ),
+    (
+      "2027-11-01",
+      [
+        "-23.4,-23.4,-23.4,-23.4,-23.4,-23.4,-23.4,-23.4",
+        "-17.8,-16.2,-14.6,-13,-11.4,-9.8,-8.2,-6.6", "-5,-3.4,-1.8,-1.8,-1.8,-1.8,-1.8,-1.8",
+      ],
+    ),
+    (
+      "2027-12-01",
+      [
+        "-28.8,-28.8,-28.8,-28.8,-28.8,-28.8,-28.8,-28.8",
+        "-21.8,-19.8,-17.8,-15.8,-13.8,-11.8,-9.8,-7.8", "-5.8,-3.8,-1.8,-1.8,-1.8,-1.8,-1.8,-1.8",
+      ],
+    ),
+  ]
+  expect_given("--ice-top 0.5 --ice-top 0.8@6", year, [
+    ",0.500,1.500,,1.000,,,,unclear given_top",
+    ",,,,,,,,uniform",
+    ",0.500,1.500,,1.000,,,,unclear mild given_top",
+    ",,,,,,,,uniform",
+    ",,1.800,,,,,,unclear",
+    ",0.800,1.800,,1.000,,,,unclear given_top",
+  ])
+}
+
+test "neither a spike nor sensors that fail to 0 °C in a hard frost are a thaw" with scenarios {
+  winter: List<Dated> = [
+    ("2027-01-01", thin_snow),
+    ("2027-02-01", ["-9.8,-9.8,-9.8,-9.8,-9.8,0,-7.13,-6.54", thin_snow_in_mild_air[1], sea]),
+    (
+      "2027-03-01",
+      ["-28.8,-28.8,-28.8,-28.8,-28.8,0,0,0", "0,-13.8,-11.8,-9.8,-7.8,-5.8,-3.8,-1.8", sea],
+    ),
+    (
+      "2027-04-01",
+      [
+        "-23.4,-23.4,-23.4,-23.4,-23.4,-17.8,-16.2,-14.6",
+        "-13,-11.4,-9.8,-8.2,-6.6,-5,-3.4,-1.8",
+        sea,
+      ],
+    ),
+  ]
+  expect_given("--ice-top 0.5", winter, [
+    ",0.500,1.500,,1.000,,,,unclear given_top",
+    ",0.500,1.500,,1.000,,,6,unclear mild given_top bad_sensors",
+    ",0.500,,,,,,,unclear given_top",
+    ",0.500,1.500,,1.000,,,,unclear given_top",
+  ])
+}

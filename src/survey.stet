@@ -77,7 +77,7 @@ pub fn survey(
   profiles = assembly.assemble(log, chain.sensors)
   history = screening.screen(profiles, chain, min_repeats)
   fixes = find_fixes(log)
-  tops = given.follow(sheet, history)
+  tops = given.follow(sheet, history, chain)
 
   var rows = List<Row>(), latest = List<Temperature?>.filled(chain.sensors, none)
   for index, screened in take history {
@@ -88,7 +88,7 @@ pub fn survey(
     profile = profiles[index]
     fix = nearest_fix(fixes, profile)
     own = boundaries.locate(screened, chain)
-    (found, source) = given.apply(tops[index]?.depth, own, screened)
+    (found, source) = given.apply(given.in_force(tops[index]), own, screened)
     marks = boundary_marks(found, screened)
       + weather_marks(found, screened)
       + source_marks(source)
