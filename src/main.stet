@@ -46,6 +46,7 @@ fn print_results(log: [Record], chain: Chain, sheet: Sheet, options: Options) {
       add(report.temperatures_header)
       for index, row in rows { add(report.temperature_lines(index + 1, row, chain)) }
     } else {
+      for warning in report.warnings(rows) { io.print_error("icebuoy: {warning}") }
       add(report.summary_header)
       for index, row in rows { add(report.summary_line(index + 1, row)) }
     }

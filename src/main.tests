@@ -441,8 +441,8 @@ test "whatever happens to the lines, each value is printed once, at its own dept
 // A profile on the example's chain: its day, and its lines. An empty line was lost.
 type Dated = (Text, List<Text>)
 
-// Checks each profile's row from `surface_m` on.
-fn expect_given(tops: Str, profiles: [Dated], rows: [Text]) {
+// Checks each profile's row from `surface_m` on, and the warnings.
+fn expect_given(tops: Str, profiles: [Dated], rows: [Text], stderr: Str = "") {
   var input = "", stdout: Text = report.summary_header
   for at, (day, parts) in profiles {
     stamp = "{day}T00:00:00Z"
@@ -455,8 +455,12 @@ fn expect_given(tops: Str, profiles: [Dated], rows: [Text]) {
   }
 
   with_tool(() => {
-    expect run_command("{example_chain} {tops}", input: input) == CommandResult { stdout }
+    expect run_command("{example_chain} {tops}", input: input) == CommandResult { stdout, stderr }
   })
+}
+
+fn slip(top: Str, replaced: Int, seen: Int) -> Text {
+  "icebuoy: --ice-top {top} differs from {replaced} of the {seen} tops that were seen, so check it\n"
 }
 
 fn in_january(profiles: [List<Text>]) -> List<Dated> {
@@ -502,11 +506,16 @@ test "a given top fills in for thin snow and for a lost line" with scenarios {
 
 test "each given top ends the one before, and replaces a top over 0.06 m away" with scenarios {
   tops = "--ice-top 0.56 --ice-top 0.561@2 --ice-top 0.44@3"
-  expect_given(tops, in_january([snowy, snowy_and_colder, snowy]), [
-    "0.300,0.500,1.500,0.200,1.000,,,,ok",
-    "0.300,0.561,1.500,0.261,0.939,,,,given_top top_differs",
-    "0.300,0.500,1.500,0.200,1.000,,,,ok",
-  ])
+  expect_given(
+    tops,
+    in_january([snowy, snowy_and_colder, snowy]),
+    [
+      "0.300,0.500,1.500,0.200,1.000,,,,ok",
+      "0.300,0.561,1.500,0.261,0.939,,,,given_top top_differs",
+      "0.300,0.500,1.500,0.200,1.000,,,,ok",
+    ],
+    slip("0.561@2", 1, 1),
+  )
 }
 
 test "a given top takes thin snow out of what passed for bare ice" with scenarios {
@@ -536,13 +545,18 @@ test "a given top takes thin snow out of what passed for bare ice" with scenario
 
 test "a given top waits for its start, and empties a depth that crosses it" with scenarios {
   profiles = in_january([snowy, snowy_and_colder, snowy, snowy_and_colder, snowy])
-  expect_given("--ice-top 0.2@2 --ice-top 1.5@5", profiles, [
-    "0.300,0.500,1.500,0.200,1.000,,,,ok",
-    ",0.200,1.500,,1.300,,,,unclear given_top top_differs",
-    ",0.200,1.500,,1.300,,,,unclear given_top top_differs",
-    ",0.200,1.500,,1.300,,,,unclear given_top top_differs",
-    "0.300,1.500,,1.200,,,,,unclear given_top top_differs",
-  ])
+  expect_given(
+    "--ice-top 0.2@2 --ice-top 1.5@5",
+    profiles,
+    [
+      "0.300,0.500,1.500,0.200,1.000,,,,ok",
+      ",0.200,1.500,,1.300,,,,unclear given_top top_differs",
+      ",0.200,1.500,,1.300,,,,unclear given_top top_differs",
+      ",0.200,1.500,,1.300,,,,unclear given_top top_differs",
+      "0.300,1.500,,1.200,,,,,unclear given_top top_differs",
+    ],
+    slip("0.200@2", 3, 3) + slip("1.500@5", 1, 1),
+  )
 }
 
 test "a top that starts past the end of the log changes nothing" with scenarios {
@@ -620,14 +634,19 @@ test "after a thaw, no top is given until the next one starts" with scenarios {
       ],
     ),
   ]
-  expect_given("--ice-top 0.5 --ice-top 0.8@6", year, [
-    ",0.500,1.500,,1.000,,,,unclear given_top",
-    ",,,,,,,,uniform",
-    ",0.500,1.500,,1.000,,,,unclear mild given_top",
-    ",,,,,,,,uniform",
-    ",,1.800,,,,,,unclear",
-    ",0.800,1.800,,1.000,,,,unclear given_top",
-  ])
+  expect_given(
+    "--ice-top 0.5 --ice-top 0.8@6",
+    year,
+    [
+      ",0.500,1.500,,1.000,,,,unclear given_top",
+      ",,,,,,,,uniform",
+      ",0.500,1.500,,1.000,,,,unclear mild given_top",
+      ",,,,,,,,uniform",
+      ",,1.800,,,,,,unclear",
+      ",0.800,1.800,,1.000,,,,unclear given_top",
+    ],
+    "icebuoy: --ice-top 0.500@1 ended with a thaw in profile 4\n",
+  )
 }
 
 test "neither a spike nor sensors that fail to 0 °C in a hard frost are a thaw" with scenarios {
@@ -653,4 +672,45 @@ test "neither a spike nor sensors that fail to 0 °C in a hard frost are a thaw"
     ",0.500,,,,,,,unclear given_top",
     ",0.500,1.500,,1.000,,,,unclear given_top",
   ])
+}
+
+// The same ice under deeper snow, so that its top shows at 0.6 m.
+const deep_snow: List<Text> = [
+  "-31.8,-31.8,-31.8,-31.8,-24.8,-17.8,-10.8,-9.8",
+  "-8.8,-7.8,-6.8,-5.8,-4.8,-3.8,-2.8,-1.8",
+  sea,
+]
+
+const melting: List<Text> = ["0,0,0,0,0,0,-0.1,-0.2", "-0.4,-0.6,-0.8,-1,-1.2,-1.4,-1.6,-1.8", sea]
+
+test "a slip is suspected if more tops differ than agree, while it's in force" with scenarios {
+  (profiles, stderr) = each(
+    ([snowy, deep_snow, thin_snow], Text("")),
+    ([snowy, deep_snow, deep_snow], slip("0.500@1", 2, 3)),
+    (
+      [deep_snow, melting, snowy],
+      "icebuoy: --ice-top 0.500@1 ended with a thaw in profile 2\n" + slip("0.500@1", 1, 1),
+    ),
+  )
+  with_tool(() => {
+    printed = run_command("{example_chain} --ice-top 0.5", input: daily_log("01", profiles))
+    expect printed.exit_code == 0 and printed.stderr == stderr
+  })
+}
+
+test "each thaw is reported once, even if the same depth is given again" with scenarios {
+  input = daily_log("01", [snowy, snowy, melting, melting, snowy, melting])
+  with_tool(() => {
+    expect run_command("{example_chain} --ice-top 0.5@2 --ice-top 0.5@5", input: input).stderr
+      == "icebuoy: --ice-top 0.500@2 ended with a thaw in profile 3\n"
+        + "icebuoy: --ice-top 0.500@5 ended with a thaw in profile 6\n"
+  })
+}
+
+test "a given top changes nothing with --temperatures, and gets no warning" with scenarios {
+  input = daily_log("01", [deep_snow, melting])
+  with_tool(() => {
+    expect run_command("{example_chain} --temperatures --ice-top 0.5", input: input)
+      == run_command("{example_chain} --temperatures", input: input)
+  })
 }

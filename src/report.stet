@@ -1,4 +1,5 @@
-// Writes the results as CSV. No cell holds text from the log, so none needs quoting.
+// Writes the results as CSV, and words the warnings. No cell holds text from the log, so none needs
+// quoting.
 import time
 import ./chain { Chain, Meters }
 import ./readings { Reading }
@@ -40,6 +41,28 @@ pub fn temperature_lines(number: Int, row: Row, chain: Chain) -> Text {
     depth = chain.depth_of(sensor)
     temperature = reading.value().map(t => t.text().without_trailing_zeros()) else ""
     lines.add("{number},{taken_at},{sensor + 1},{depth},{temperature},{reading.status()}\n")
+  }
+
+  lines
+}
+
+// Returns a line for each given top that thawed, and one for each that's a likely typing slip.
+pub fn warnings(rows: [Row]) -> List<Text> {
+  var lines = List<Text>()
+  for term in rows.chunks_by(row => row.latest_given?.start) {
+    top = term[0].latest_given else continue
+    name = "--ice-top {top.depth}@{top.start}"
+    if term.find_where(row => row.latest_given?.ice == :thawed) is some(offset) {
+      lines.push("{name} ended with a thaw in profile {top.start + offset}")
+    }
+
+    replaced = term.count(row => row.top_source is :replaced)
+    confirmed = term.count(row => row.top_source is :confirmed)
+    if replaced > confirmed {
+      lines.push(
+        "{name} differs from {replaced} of the {replaced + confirmed} tops that were seen, so check it"
+      )
+    }
   }
 
   lines

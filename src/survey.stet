@@ -32,6 +32,8 @@ pub data Row {
   fix: Fix?,
   readings: List<Reading>,
   boundaries: Boundaries,
+  latest_given: given.Top?,  // It may have thawed.
+  top_source: Source,
   marks: List<Mark>,
 }
 
@@ -88,17 +90,26 @@ pub fn survey(
     profile = profiles[index]
     fix = nearest_fix(fixes, profile)
     own = boundaries.locate(screened, chain)
-    (found, source) = given.apply(given.in_force(tops[index]), own, screened)
+    latest_given = tops[index]
+    (found, top_source) = given.apply(given.in_force(latest_given), own, screened)
     marks = boundary_marks(found, screened)
       + weather_marks(found, screened)
-      + source_marks(source)
+      + source_marks(top_source)
       + sensor_marks(screened)
       + logger_marks(log, profiles, index)
       + change_marks(screened, edit latest)
       + fix_marks(fix, profile.time)
     prove marks.has(:mild) == weather_marks(found, screened).has(:mild)
     prove marks.has(:mild) == is_mild(found, screened)
-    rows.push(Row { time: profile.time, fix, readings: screened, boundaries: found, marks })
+    rows.push(Row {
+      time: profile.time,
+      fix,
+      readings: screened,
+      boundaries: found,
+      latest_given,
+      top_source,
+      marks,
+    })
   }
 
   mark_jumps(edit rows, :surface_jump, row => row.boundaries.surface)
