@@ -121,6 +121,8 @@ fn confirm_all(proposal: Proposal, samples: [Sample], chain: Chain) -> Boundarie
 }
 
 pub fn is_too_uniform(profile: [Reading]) -> Bool {
+  claim result == (is_uniform(profile) or is_summer(profile))
+
   not is_cold_enough(readings.good_samples(profile))
 }
 
@@ -198,14 +200,14 @@ spec fn differ(a: Reading, b: Reading, least: Celsius) -> Bool {
   a is :good(cold) and b is :good(warm) and warm - cold >= least
 }
 
-spec fn is_uniform(profile: [Reading]) -> Bool {
+pub spec fn is_uniform(profile: [Reading]) -> Bool {
   every a in profile {
     every b in profile { not differ(a, b, 2.5) }
   }
 }
 
 // Nothing is colder than the sea can be, however warm the air is.
-spec fn is_summer(profile: [Reading]) -> Bool {
+pub spec fn is_summer(profile: [Reading]) -> Bool {
   every reading in profile {
     if reading is :good(temperature) { temperature >= -2.5 }
   }

@@ -51,6 +51,25 @@ spec fn is_mild(found: Boundaries, screened: [Reading]) -> Bool {
   }
 }
 
+spec fn is_marked_truly(row: Row) -> Bool {
+  row.marks.has(:mild) == is_mild(row.boundaries, row.readings)
+    and row.marks.has(:given_top) == (row.top_source is :filled | :replaced)
+    and row.marks.has(:top_differs) == (row.top_source is :replaced)
+}
+
+spec fn is_possible(found: Boundaries, screened: [Reading]) -> Bool {
+  is_too_uniform = boundaries.is_uniform(screened) or boundaries.is_summer(screened)
+  (if found.surface is some(surface) and found.ice_top is some(top) {
+    surface <= top and not is_too_uniform
+  })
+    and (if found.ice_top is some(top) and found.ice_bottom is some(bottom) {
+      top < bottom and not is_too_uniform
+    })
+    and (if found.surface is some(surface) and found.ice_bottom is some(bottom) {
+      surface < bottom
+    })
+}
+
 pub fn survey(
   log: [Record],
   chain: Chain,
@@ -64,17 +83,41 @@ pub fn survey(
   }
 
   // The readings are judged by the whole log, but a row's depths come from its own readings alone,
-  // unless a top is given.
+  // and from the given top that's in force.
   spec judged = screening.screen(assembled, chain, min_repeats)
   claim every at, row in result { row.readings == judged[at] }
-  claim every row in result {
-    row.readings.size == chain.sensors
-      and (row.marks.has(:given_top) or row.boundaries == boundaries.locate(row.readings, chain))
+  claim every at, row in result {
+    given.is_latest(row.latest_given, sheet, judged, chain, at + 1)
   }
 
   claim every row in result {
-    row.marks.has(:mild) == is_mild(row.boundaries, row.readings)
+    row.readings.size == chain.sensors
+      and given.is_applied(
+        given.in_force(row.latest_given),
+        boundaries.locate(row.readings, chain),
+        row.readings,
+        row.boundaries,
+        row.top_source,
+      )
   }
+
+  claim every row in result { is_marked_truly(row) }
+
+  // A top that's printed as given is one from the sheet that has started, and hasn't thawed since.
+  claim every at, row in result {
+    if row.marks.has(:given_top) {
+      row.latest_given is some(top)
+        and row.boundaries.ice_top == top.depth
+        and sheet.get(top.start) == top.depth
+        and top.start <= at + 1
+        and not given.has_thawed(judged, chain, top.depth, top.start, at + 1)
+    } else {
+      row.boundaries == boundaries.locate(row.readings, chain)
+    }
+  }
+
+  // Whatever is given, no thickness is negative, and none comes from a profile that's too uniform.
+  claim every row in result { is_possible(row.boundaries, row.readings) }
 
   profiles = assembly.assemble(log, chain.sensors)
   history = screening.screen(profiles, chain, min_repeats)
@@ -83,9 +126,7 @@ pub fn survey(
 
   var rows = List<Row>(), latest = List<Temperature?>.filled(chain.sensors, none)
   for index, screened in take history {
-    invariant every row in rows {
-      row.marks.has(:mild) == is_mild(row.boundaries, row.readings)
-    }
+    invariant every row in rows { is_marked_truly(row) }
 
     profile = profiles[index]
     fix = nearest_fix(fixes, profile)
@@ -101,6 +142,8 @@ pub fn survey(
       + fix_marks(fix, profile.time)
     prove marks.has(:mild) == weather_marks(found, screened).has(:mild)
     prove marks.has(:mild) == is_mild(found, screened)
+    prove marks.has(:given_top) == source_marks(top_source).has(:given_top)
+    prove marks.has(:top_differs) == source_marks(top_source).has(:top_differs)
     rows.push(Row {
       time: profile.time,
       fix,
@@ -127,7 +170,9 @@ fn seen_top(row: Row) -> Meters? {
 fn mark_jumps(edit rows: [Row], mark: Mark, depth_of: fn(Row) -> Meters?) {
   claim every at, row in rows { row == Row { ..(old rows)[at], marks: row.marks } }
   claim every at, row in rows {
-    if mark != :mild { row.marks.has(:mild) == (old rows)[at].marks.has(:mild) }
+    if mark is not :mild | :given_top | :top_differs {
+      is_marked_truly(row) == is_marked_truly((old rows)[at])
+    }
   }
 
   track = rows.map(row => Sighting { time: row.time, depth: depth_of(row) })
@@ -208,7 +253,7 @@ fn logger_marks(log: [Record], profiles: [Profile], index: Size) -> List<Mark> {
 // compared with its own latest good reading, so that a lost line or a spike doesn't pass for a
 // change.
 fn change_marks(screened: [Reading], edit latest: [Temperature?]) -> List<Mark> {
-  claim not result.has(:mild)
+  claim every mark in result { mark is :unchanged }
 
   samples = readings.good_samples(screened)
   has_changed = samples.any(sample => latest[sample.sensor] != sample.temperature)
