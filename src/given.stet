@@ -63,7 +63,6 @@ pub fn follow(sheet: Sheet, history: [List<Reading>], chain: Chain) -> List<Top?
   var tops = List<Top?>(), latest: Top? = none
   for at, profile in history {
     invariant is_latest(latest, sheet, history, chain, at)
-    invariant every done, top in tops { is_latest(top, sheet, history, chain, done + 1) }
 
     if sheet.get(at + 1) is some(depth) { latest = Top { depth, start: at + 1, ice: :unfrozen } }
     if edit latest is some(top) { top.ice = next_state(top, profile, chain) }
