@@ -6,6 +6,13 @@ import subprocess
 from datetime import datetime, timedelta
 
 
+def thicknesses(options):
+    done = subprocess.run([os.environ["PROGRAM"], *options, "log"], capture_output=True, text=True,
+                          check=True)
+    return [(row["snow_m"], row["ice_m"], row["marks"])
+            for row in csv.DictReader(done.stdout.splitlines())]
+
+
 def check(sensors, spacing, hours):
     """The air ends at 0.4 m, the snow at 0.6 m and the ice at 2 m, while the cold comes and goes."""
     def temperature(depth, slope):
@@ -21,11 +28,11 @@ def check(sensors, spacing, hours):
                 log.write(f"T,{stamp},{first // 20 + 1},{values};\n")
 
     chain = f"--sensors {sensors} --per-line 20 --spacing {spacing}".split()
-    done = subprocess.run([os.environ["PROGRAM"], *chain, "log"], capture_output=True, text=True,
-                          check=True)
-    found = [(row["snow_m"], row["ice_m"], row["marks"])
-             for row in csv.DictReader(done.stdout.splitlines())]
+    found = thicknesses(chain)
     assert found == [("0.200", "1.400", "no_position")] * hours, set(found)
+
+    found = thicknesses(chain + [f"--ice-top=0.7@{number}" for number in range(1, hours + 1)])
+    assert found == [("0.300", "1.300", "given_top top_differs no_position")] * hours, set(found)
 
 
 check(sensors=240, spacing=0.02, hours=2 * 365 * 24)
