@@ -4,11 +4,12 @@ import csv
 import itertools
 import subprocess
 import sys
+from collections import Counter
 from multiprocessing import Pool
 from pathlib import Path
 
 sys.path.insert(0, str(Path(__file__).parent.parent / "test"))
-from simulate import buoy
+from simulate import ICE_TOP, buoy
 
 CHAINS = [(200, 20, 0.02), (100, 20, 0.04), (40, 8, 0.1)]
 SNOW_DEPTHS = [0, 0.03, 0.12, 0.3, 0.45]
@@ -17,30 +18,53 @@ YEARS = list(itertools.product(CHAINS, SNOW_DEPTHS, ICE_THICKNESSES)) * 4
 LAYERS = {"snow": ("surface", "ice_top"), "ice": ("ice_top", "ice_bottom")}
 
 
-def errors_in_year(seed, start):
-    """Lists the layer, whether it's mild, and the error, of each thickness with no jump mark."""
-    (sensors, per_line, spacing), snow, ice = start
-    lines, truth, _ = buoy(seed, 330, sensors, per_line, spacing, snow=snow, ice=ice)
-    chain = f"--sensors {sensors} --per-line {per_line} --spacing {spacing}".split()
-    done = subprocess.run([sys.argv[1], *chain], input="".join(lines), capture_output=True,
+def run(lines, options):
+    done = subprocess.run([sys.argv[1], *options], input="".join(lines), capture_output=True,
                           text=True, check=True)
+    return list(csv.DictReader(done.stdout.splitlines())), done.stderr
+
+
+def errors_in(rows, truth, top_from):
+    """Lists the kind and the error of each thickness with no jump mark."""
     errors = []
-    for row in csv.DictReader(done.stdout.splitlines()):
+    for row in rows:
         marks, depths = row["marks"].split(), truth[row["time"]]
         for top, (layer, sides) in enumerate(LAYERS.items()):
             if row[f"{layer}_m"] and not any(f"{side}_jump" in marks for side in sides):
+                kind = f"{top_from} top, {layer}, {'mild' if 'mild' in marks else 'not mild'}"
                 real = depths[top + 1] - depths[top]
-                errors.append((layer, "mild" in marks, abs(float(row[f"{layer}_m"]) - real)))
+                errors.append((kind, abs(float(row[f"{layer}_m"]) - real)))
     return errors
+
+
+def measure_year(seed, start):
+    """Runs a year without --ice-top, and then with the true top."""
+    (sensors, per_line, spacing), snow, ice = start
+    lines, truth, _ = buoy(seed, 330, sensors, per_line, spacing, snow=snow, ice=ice)
+    chain = f"--sensors {sensors} --per-line {per_line} --spacing {spacing}".split()
+    plain, _ = run(lines, chain)
+    helped, warnings = run(lines, chain + [f"--ice-top={ICE_TOP}"])
+
+    counts = Counter({f"years with a warning of {word}": int(word in warnings)
+                      for word in ["thaw", "differs"]})
+    for name, rows in [("without", plain), ("with", helped)]:
+        counts.update(f"rows that have {cell}, {name} --ice-top"
+                      for row in rows for cell in ["ice_bottom_m", "ice_m", "snow_m"] if row[cell])
+    given = [row for row in helped if "given_top" in row["marks"].split()]
+    return counts, errors_in(plain, truth, "own") + errors_in(given, truth, "given")
 
 
 if __name__ == "__main__":
     with Pool() as pool:
-        found = list(itertools.chain(*pool.starmap(errors_in_year, enumerate(YEARS, 100))))
+        years = pool.starmap(measure_year, enumerate(YEARS, 100))
     print(f"{len(YEARS)} years")
-    for layer, is_mild in itertools.product(LAYERS, [False, True]):
-        errors = sorted(error for *kind, error in found if kind == [layer, is_mild])
-        print(f"{layer}, {'mild' if is_mild else 'not mild'}: {len(errors)} thicknesses, "
+    for name in sorted(set().union(*(counts for counts, _ in years))):
+        print(f"{name}: {sum(counts[name] for counts, _ in years)}")
+
+    found = sorted(itertools.chain(*(errors for _, errors in years)))
+    for kind, group in itertools.groupby(found, key=lambda each: each[0]):
+        errors = [error for _, error in group]
+        print(f"{kind}: {len(errors)} thicknesses, "
               f"95% within {errors[len(errors) * 95 // 100]:.3f} m, "
               f"{sum(error >= 0.3 for error in errors)} off by 0.3 m or more, "
               f"the worst by {errors[-1]:.3f} m")
