@@ -15,6 +15,7 @@ stuck sensor and a summer's day. With no file, it reads standard input.
 | `--per-line N` | Required. How many temperatures are on a full line. |
 | `--spacing METERS` | Required. The distance between thermometers, from 0.001 to 1. |
 | `--stuck-after N` | How many equal readings in a row make a sensor suspect. The default is 6. Choose a count that spans about a day, such as 24 for hourly profiles. |
+| `--ice-top METERS[@PROFILE]` | The top of the ice as it was measured, from that profile on, or else from the first. It may be repeated. See [A given top](#a-given-top). |
 | `--temperatures` | Print the profiles themselves: each sensor's depth, temperature and status. |
 
 It exits with 0, or with 1 if it skipped damaged lines. It lists those on standard error, and still
@@ -56,8 +57,10 @@ from 1 at the top, as in `3 17..24`. A rejected sensor gave a spike, or a value 
 |-|-|
 | `uniform` | A thickness is unknown, and the good readings span less than 4 °C. |
 | `unclear` | A thickness is unknown for another reason, such as a missing line, a blurred bend or a sensor on the wrong side of one. |
-| `bare_ice` | The slope shows no snow, so the surface is taken as the top of the ice. |
+| `bare_ice` | The slope shows no snow, so the surface is taken as the top of the ice. Or else a given top is right at the surface. |
 | `mild` | The row has a top or a bottom of the ice, but no good reading is -12 °C or colder. Those depths, and the thicknesses, may be far off. |
+| `given_top` | The top of the ice is from `--ice-top`, and not from this profile. |
+| `top_differs` | That replaced a top of the profile's own, which was more than 0.06 m from it. |
 | `incomplete` | Some sensors are missing. |
 | `bad_sensors` | Some are stuck or rejected, and were left out. |
 | `restart` | The logger restarted, or may have, since the row before. |
@@ -81,7 +84,7 @@ for the top of the ice. One profile can't settle that, and thin ice is printed a
 young ice matters. A row also gets the mark if its cold readings were lost.
 
 **A row without `mild` can still be about 0.4 m off.** These are the thicknesses with no jump mark on
-either side, in 180 simulated years, as `slow/accuracy.py tmp/icebuoy` measures them:
+either side, in 180 simulated years with no `--ice-top`, as `slow/accuracy.py tmp/icebuoy` measures them:
 
 | | How many | 95% were within | 0.3 m or more off | The worst |
 |-|-:|-:|-:|-:|
@@ -95,6 +98,51 @@ One profile can't tell that bend from the bottom of the ice.
 
 **A profile that's too uniform gives no thickness.** Its good readings have to span 2.5 °C, and one
 has to be colder than -2.5 °C.
+
+## A given top
+
+The top of the ice is measured at deployment, and stays put until summer. Give it as a depth below the
+top sensor, from 0 to the last sensor's, with at most 3 decimals:
+
+    tmp/icebuoy --sensors 24 --per-line 8 --spacing 0.1 --ice-top 0.6 examples/buoy.log
+
+The sixth row, which lost the line with the top, now has 1.238 m of ice and says `given_top`. The
+summer's day brings a warning: `--ice-top 0.600@1 ended with a thaw in profile 9`. If the top is
+measured again, repeat the option with rising profile numbers, as in `--ice-top 0.6 --ice-top 0.85@10`.
+Each given top ends the one before. With `--temperatures`, the option is checked and has no other effect.
+
+While a given top is in force, a profile keeps its own depths if it's too uniform, or if its own top is
+within 0.06 m of the given one. Any other gets the given top, and a surface below that, or a bottom at
+or above it, is left empty. The thicknesses and the marks go by the depths that are printed. A given top
+never gets `ice_top_jump`, has no say in it, and isn't checked for sensors on its wrong side.
+
+**A thaw ends a given top.** The first good sensor at or below it has to read colder than -2.5 °C
+first, since a drill hole starts warm. After that, a thaw is a profile in which that reading is warmer
+than -1 °C, and no good reading is -12 °C or colder. From then on, no top is in force until the next
+given one starts.
+
+**Warnings** go to standard error, and don't change the exit code. One reports each `thaw`. Another
+says that a given top `differs`, if it replaced more tops than it agreed with, so it may be mistyped.
+
+In the same 180 years, 145,808 rows had a bottom. Giving the true top raised those with an ice thickness
+from 95,850 to 141,267, and those with a snow thickness from 96,707 to 124,139. Every year had its
+`thaw`, and none a `differs`. These are the thicknesses in `given_top` rows, with no jump mark on either
+side:
+
+| | How many | 95% were within | 0.3 m or more off | The worst |
+|-|-:|-:|-:|-:|
+| Ice, without `mild` | 34,315 | 0.03 m | 4 | 0.60 m |
+| Ice, with `mild` | 13,492 | 0.05 m | 49 | 1.95 m |
+| Snow, without `mild` | 15,731 | 0.09 m | 0 | 0.30 m |
+| Snow, with `mild` | 13,823 | 0.07 m | 0 | 0.29 m |
+
+The simulated top never moves, so those errors are all the bottom's or the surface's. **A given top
+that's wrong or out of date adds its own error.** These are the limits:
+- A thaw whose readings were lost isn't noticed, and nor is melting before the first freeze.
+- Flooding can raise the top with no thaw.
+- Sensors that fail to about 0 °C and aren't found can pass for a thaw, in mild weather or in a profile
+  that lost its cold readings. Give the top again, from a later profile.
+- A typing slip gets no warning if no profile shows a top of its own.
 
 ## Stuck sensors
 
@@ -126,16 +174,22 @@ the value is out of place. NOTES.md has the rules. These are their limits:
   at a part that has another time or contradicts it, or with the log.
 - Every part that was read is in exactly one profile, and each profile gets one row, in order. There
   each sensor still has its own value and place, however it was judged.
-- A row's depths come from its own good readings alone, so none is carried over. What a stuck or
+- A row's own depths come from its own good readings alone, so none is carried over. What a stuck or
   rejected sensor reads makes no difference to them. Which readings are good does depend on the
   whole log, and on the values of failed neighbors.
+- A given top is never used before its start, once the next has started, or from the thaw that ends it
+  onward. A row says `given_top` just when one is in force, the profile isn't too uniform, and it has
+  no top of its own within 0.06 m. It says `top_differs` just when that replaced a top. It then has the
+  given top, and loses just the depths that cross it. Every other depth is the one that the row has
+  without the option.
+- With a given top too, a profile that's too uniform gives no thickness, and none is negative.
 - A row has the mark `mild` just when it has a top or a bottom of the ice, and none of its good
   readings is -12 °C or colder.
 - A sensor that reads seawater is only called stuck if, while it held that value, one beneath it read
   at least 1 °C colder. That one is within 0.2 m, rounded up to whole spacings. That it hadn't failed
   itself is only tested, and three or more that drift side by side can still mislead.
 
-**Checked on every profile, by a check that's proved.** What fails is left unknown:
+**Checked on every profile's own depths, by a check that's proved.** What fails is left unknown:
 - If the good readings span less than 2.5 °C, or none is colder than -2.5 °C, both thicknesses are
   unknown. That covers a summer profile, however warm the air is.
 - A boundary has a good sensor within 0.1 m on each side, and two within 0.3 m that differ by
@@ -152,6 +206,8 @@ Stet's own reading of a number or a time as right, and say nothing of a run that
 **Only tested:**
 - Passing each line to the reader, and writing the CSV. The whole command is compared with a model,
   on drawn logs with restarts and with lost, cut and repeated lines.
+- Reading the values of `--ice-top`, its warnings, and who has a say in a jump mark. The rows' depths
+  and the warnings are compared with a model, on simulated years with right and wrong tops.
 - That a sound line is accepted and isn't taken for a restart, and everything about positions.
 - Finding failed sensors, including those at 0 °C. The other marks, and the order of the marks.
 - Finding the boundaries at all and in the right place, and telling the bottom of the ice from its

@@ -137,6 +137,18 @@ test "the README's example, whose stuck sensor repeats seven times" with scenari
   })
 }
 
+test "the README's example of a given top" with scenarios {
+  stdout = example_rows.utf8_lossy().replace(
+    ",,1.838,,,1..8,12,,unclear mild",
+    ",0.600,1.838,,1.238,1..8,12,,unclear mild given_top",
+  )
+  stderr = "icebuoy: --ice-top 0.600@1 ended with a thaw in profile 9\n"
+  with_tool(() => {
+    expect run_command("{example_chain} --ice-top 0.6", input: example_log.utf8_lossy())
+      == CommandResult { stdout, stderr }
+  })
+}
+
 // Gives the example's chain one profile, and checks its row from `surface_m` on.
 fn expect_row(parts: [Text], cells: Str) {
   var input = "P,{noon},85,10;\n"
