@@ -83,8 +83,9 @@ that has gone only a little way down can pass for thin ice. In spring, a bend in
 for the top of the ice. One profile can't settle that, and thin ice is printed all the same, since
 young ice matters. A row also gets the mark if its cold readings were lost.
 
-**A row without `mild` can still be about 0.4 m off.** These are the thicknesses with no jump mark on
-either side, in 180 simulated years with no `--ice-top`, as `slow/accuracy.py tmp/icebuoy` measures them:
+**A row without `mild` can still be about 0.4 m off,** or 0.6 m with a given top. These are the
+thicknesses with no jump mark on either side, in 180 simulated years with no `--ice-top`, as
+`slow/accuracy.py tmp/icebuoy` measures them:
 
 | | How many | 95% were within | 0.3 m or more off | The worst |
 |-|-:|-:|-:|-:|
@@ -133,8 +134,8 @@ side:
 |-|-:|-:|-:|-:|
 | Ice, without `mild` | 34,315 | 0.03 m | 4 | 0.60 m |
 | Ice, with `mild` | 13,492 | 0.05 m | 49 | 1.95 m |
-| Snow, without `mild` | 15,731 | 0.09 m | 0 | 0.30 m |
-| Snow, with `mild` | 13,823 | 0.07 m | 0 | 0.29 m |
+| Snow, without `mild` | 15,731 | 0.09 m | 0 | 0.296 m |
+| Snow, with `mild` | 13,823 | 0.07 m | 0 | 0.285 m |
 
 The simulated top never moves, so those errors are all the bottom's or the surface's. **A given top
 that's wrong or out of date adds its own error.** These are the limits:
