@@ -1,5 +1,10 @@
 # Notes
 
+## Open question
+Should `--keep-short` keep a line that has its closing `;` but too few values? The ticket's definition
+of a short line takes it in. But that line didn't lose its end, so nothing says which values are gone,
+and keeping the rest could break rule 1. It's skipped, as it is without the option.
+
 ## Rules that must always hold
 1. A missing or damaged line never shifts a reading to the wrong depth.
 2. Parts from either side of a restart record are never joined, even if it's a whole one that ends a
@@ -19,12 +24,21 @@
 10. A row says `given_top` just when a given top supplied its top. Every other printed depth is the
     one that the row has without the option.
 11. With a given top too, a profile that's too uniform gives no thickness, and no thickness is negative.
+12. A value that was cut off never becomes a reading.
+13. `--keep-short` changes nothing on a log with no short line.
 
 ## Other rules
 **Lines**
-- A line with the wrong number of values, or with one that can't be read, is skipped whole.
+- A line with the wrong number of values, or with one that can't be read, is skipped whole, unless it's
+  short and `--keep-short` is given.
+- A value is whole if a comma follows it. A damaged `T` line is short if its time and part number are
+  sound, and it has at least one whole value, but fewer than its part should have. Its whole values are
+  kept if they can all be read, and it says nothing of its part's other sensors.
+- A short line isn't kept if it has too few values and its own `;`, which is one with no `R` before it.
+  One with the right number of values is kept even if its last can't be read.
 - A restart that ends in a whole `T` or `P` record is damaged, and so is a comment with a CR inside.
 - A damaged line counts as a restart if it has an `R` in it, or doesn't begin with `T,` or `P,`.
+  So does one that's kept, and its values then belong before the restart.
 - A reading's parts may come in any order, but not mixed with another reading's. A part that's
   repeated exactly is ignored, and one that contradicts its profile starts a new one.
 - Rows are in the log's order. Each gets the nearer in time of the positions before and after it.
