@@ -125,6 +125,34 @@ fn read_record(chain: Chain, raw_line: [u8]) -> Record? {
   }
 }
 
+// Returns the whole values of a damaged line, which are those that a comma follows. Returns none
+// if the line isn't short, or can't be kept.
+fn read_short(chain: Chain, line: [u8]) -> Part? {
+  fields = line.split(',').list()
+  if fields.size < 5 or fields[0].trim() != "T" { return none }
+  taken_at = try time.parse(fields[1].trim())
+  stretch = try chain.stretch_of(try fields[2].trim().to_int())
+
+  last = fields.size - 1
+  whole = fields[3..last]
+  lacking = stretch.end - stretch.first - whole.size
+  if lacking < 1 { return none }
+
+  // A line that kept its end lost its values somewhere else, so the rest may be displaced.
+  if lacking > 1 and closes_its_line(fields[last]) { return none }
+
+  var values = List<Celsius?>()
+  for field in whole {
+    value = read_value(try field.trim().utf8()) catch _ { return none }
+    values.push(value)
+  }
+
+  Part { time: taken_at, first_sensor: stretch.first, values }
+}
+
+// A `;` after an R closes the restart record that landed on the line, and not the line itself.
+fn closes_its_line(last_field: [u8]) -> Bool { last_field[..last_field.find_or_end('R')].has(';') }
+
 // The power can fail in the middle of a comment too, and the restart record then lands on its end.
 fn ends_in_restart(comment: [u8]) -> Bool {
   comment.ends_with("R;") or (comment.contains("R,") and comment.ends_with(";"))

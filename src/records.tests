@@ -115,3 +115,56 @@ test "a comment only counts as a restart if it ends in a whole one, even one tha
   comment = each("# RV ODEN;", "# POLAR, leg 2", "# R; then more", "# r;", "#P,{noon},84.5,10;")
   expect log_of(comment) == [] and not is_reported(comment)
 }
+
+const seven = Chain { sensors: 7, per_line: 4, spacing: 0.02 }
+
+fn kept_values(line: [u8]) -> List<Celsius?>? { read_short(seven, line)?.values }
+
+test "a short line's whole values are placed by its number, and an empty one counts" {
+  at = read_time(noon)
+  expect read_short(seven, "T,{noon},1,-21,,-20,-1")
+    == Part { time: at, first_sensor: 0, values: [-21.0, none, -20.0] }
+  expect read_short(seven, " T, {noon}, 2, -18 , \r")
+    == Part { time: at, first_sensor: 4, values: [-18.0] }
+  expect read_short(seven, "T,{noon},2,,") == Part { time: at, first_sensor: 4, values: [none] }
+}
+
+test "a line that's cut anywhere keeps just the values that a comma follows" {
+  sent: List<Celsius?> = [-20.5, none, -19.25, -1.0]
+  line = "T,{noon},1,-20.5,,-19.25,-1;"
+  arrived = line[..each(0..line.size)]
+  whole = arrived.count(",") - 3
+  expect kept_values(arrived) == if whole > 0 { copy sent[..whole] } else { none }
+}
+
+test "what follows the last comma is dropped, whatever it is" {
+  rest = each("", "-1", "-", "x", "R", "-1R;", "-1T", "# note")
+  expect kept_values("T,{noon},1,-20,{rest}") == [-20.0]
+  expect kept_values(concat(["T,{noon},1,-20,-1", [0xff]])) == [-20.0]
+}
+
+test "a line isn't short if it has no whole value, or as many as its part should have" {
+  values = each("1", "1,", "1,-20", "1,-20;", "1,1,2,3,4,", "2,1,2,3,", "2,1,2,3,4;", "2,1,2,3,4,5")
+  expect kept_values("T,{noon},{values}") is none
+}
+
+test "nor is it if its kind, its time or its part number is wrong" {
+  head = each("P,{noon},1", "#T,{noon},1", "R,{noon},1", "T,2026-11-0,1", "T,{noon},3", "T,{noon},")
+  expect kept_values("{head},-20,-1") is none
+}
+
+test "a whole value that can't be read costs the line, as when another record runs on from it" {
+  rest = each("-1x.5,-1", "1.23456,", "-1R,watchdog;", "-1T,{noon},2", "-19;,", "-1P,{noon},8")
+  expect kept_values("T,{noon},1,-20,{rest}") is none
+  expect kept_values(concat(["T,{noon},1,-20,-1", [0xff], ","])) is none
+}
+
+test "a line that lost values and kept its ; isn't kept, since the rest may be displaced" {
+  values = each("-19,-18,-17;", "-20,-17;", "-20-19,-18,-17;", "-19,-18,;", "-19,-17;R;", "-19,7;x")
+  expect kept_values("T,{noon},1,{values}") is none
+}
+
+test "but one that has the right number of values is, if only its end is damaged" {
+  expect kept_values("T,{noon},2,-20,-19,{each("-18", "-1x;", "-18;;", "-18;R;")}")
+    == [-20.0, -19.0]
+}
