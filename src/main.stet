@@ -16,6 +16,7 @@ data Options {
   spacing: Spacing,  // the distance between thermometers, in meters
   stuck_after: Repeats = 6,  // how many equal readings in a row make a sensor suspect
   ice_top: List<Text>,  // the measured depth of the top of the ice, from that profile until a thaw
+  keep_short: Bool,  // keep the whole values on a line that was cut short, and don't skip it
   temperatures: Bool,  // print every reading, in place of one row for each profile
 }
 
@@ -26,13 +27,14 @@ Options is cli.Cli {
 data Input { log: List<Record>, has_damage: Bool }
 
 // Reports each damaged line on standard error, and carries on.
-fn read_input(file: cli.FileOrDash?, chain: Chain) -> Input {
+fn read_input(file: cli.FileOrDash?, chain: Chain, keep_short: Bool) -> Input {
   var log = List<Record>(), has_damage = false, line_number = 0
   io.reader_or_stdin(file?.path()).each_line(line => {
     line_number += 1
-    if records.add_line(edit log, chain, line) is some(damage) {
+    if records.add_line(edit log, chain, line, keep_short) is some(fault) {
       has_damage = true
-      io.print_error("icebuoy: skipped line {line_number}: {damage.message}")
+      outcome = if fault.is_kept { "kept" } else { "skipped" }
+      io.print_error("icebuoy: {outcome} line {line_number}: {fault.damage.message}")
     }
   })
 
@@ -60,7 +62,10 @@ fn main() -> u8 {
     return cli.report(cli.invalid("icebuoy", e.message))
   }
 
-  input = read_input(options.log, chain) catch e { return io.report(2, "icebuoy: {e}") }
+  input = read_input(options.log, chain, options.keep_short) catch e {
+    return io.report(2, "icebuoy: {e}")
+  }
+
   print_results(input.log, chain, sheet, options) catch e {
     return io.report(3, "icebuoy: output was lost: {e}")
   }

@@ -4,7 +4,8 @@ import ./chain { Celsius, Chain }
 
 pub type Degrees = Decimal(6)
 
-// One numbered line of a reading. A value is none where the sensor didn't answer.
+// One numbered line of a reading. A value is none where the sensor didn't answer. The values of a
+// short line stop early, so it says nothing of the sensors after them.
 pub data Part { time: Moment, first_sensor: Size, values: List<Celsius?> }
 
 pub data Fix { time: Moment, latitude: Degrees, longitude: Degrees }
@@ -23,6 +24,9 @@ pub table Damage  | message: Str {
   bad_temperature | "a temperature isn't a number with at most 4 decimals"
   bad_position    | "the position isn't a latitude and a longitude with at most 6 decimals"
 }
+
+// Why a line is reported, and whether its whole values were kept all the same.
+pub data Fault { damage: Damage, is_kept: Bool = false }
 
 fn read_time(field: Str) -> Moment { time.parse(field) else fail Damage.bad_time }
 
@@ -196,26 +200,44 @@ spec fn has_restart_at_end(line: [u8]) -> Bool {
     and (text[last - 1] == 'R' or any at in 0..last { text[at] == 'R' and text[at + 1] == ',' })
 }
 
-// Adds a line's record to the log. A damaged line is left out, and the reason is returned.
-pub fn add_line(edit log: List<Record>, chain: Chain, line: [u8]) -> Damage? {
+// Adds a line's record to the log, and returns its fault if it's damaged. A damaged line is left
+// out, apart from the whole values of a short one if `keep_short` is set.
+pub fn add_line(
+  edit log: List<Record>,
+  chain: Chain,
+  line: [u8],
+  keep_short: Bool = false,
+) -> Fault? {
+  // A damaged line's values are kept just when that's asked for, and it's short. Nothing else
+  // depends on `keep_short`.
+  spec short = if keep_short and read_record(chain, line) fails _ {
+    read_short(chain, line)
+  } else {
+    none
+  }
+
+  spec kept = if short is some(part) { [Record.part(part)] } else { List<Record>() }
+  claim (result is some(fault) and fault.is_kept) == (short is not none)
+
   // A whole restart record is never lost, whatever it landed on.
-  claim if has_restart_at_end(line) { log == old log + [:restart] }
+  claim if has_restart_at_end(line) { log == old log + kept + [:restart] }
 
   // One that landed on a comment is reported too.
   claim if has_restart_at_end(line) and line.trim()[0] == '#' { result is not none }
 
   // A restart line becomes a restart record, however it's damaged, as long as its R is left. So
-  // does a damaged line that's lost the mark of its kind. Any other damaged line adds nothing.
+  // does a damaged line that's lost the mark of its kind. Any other damaged line adds only what's
+  // kept of it. What's kept comes before the restart.
   claim if is_blank_or_comment(line) {
     result is none and log == old log
   } else if line.has('R') {
-    log == old log + [:restart]
+    log == old log + kept + [:restart]
   } else if result is none {
     read_record(chain, line) returns some(record) and log == old log + [record]
   } else if begins_as(line, 'T') or begins_as(line, 'P') {
-    log == old log
+    log == old log + kept
   } else {
-    log == old log + [:restart]
+    log == old log + kept + [:restart]
   }
 
   // A line is reported just when it can't be read, or is a restart that has swallowed a record.
@@ -224,8 +246,10 @@ pub fn add_line(edit log: List<Record>, chain: Chain, line: [u8]) -> Damage? {
       and not (record is some(:restart) and ends_in_another_record(chain, line)))
 
   found = read_record(chain, line) catch damage {
+    salvaged = if keep_short { read_short(chain, line) } else { none }
+    if salvaged is some(part) { log.push(:part(part)) }
     if may_hide_restart(line) { log.push(:restart) }
-    return damage
+    return Fault { damage, is_kept: salvaged is not none }
   }
 
   // No time or number has an R in it today. This keeps a restart from depending on that.
@@ -233,5 +257,6 @@ pub fn add_line(edit log: List<Record>, chain: Chain, line: [u8]) -> Damage? {
     log.push(if line.has('R') { :restart } else { record })
   }
 
-  if found is some(:restart) and ends_in_another_record(chain, line) { :run_together } else { none }
+  has_swallowed = found is some(:restart) and ends_in_another_record(chain, line)
+  if has_swallowed { Fault { damage: :run_together } } else { none }
 }

@@ -168,3 +168,25 @@ test "but one that has the right number of values is, if only its end is damaged
   expect kept_values("T,{noon},2,-20,-19,{each("-18", "-1x;", "-18;;", "-18;R;")}")
     == [-20.0, -19.0]
 }
+
+test "a restart that lands on a short line comes after what's kept of it" {
+  var log = List<Record>()
+  fault =
+    add_line(edit log, seven, "T,{noon},1,-20,{each("R", "R;", "-1R;", "-1Rx")}", keep_short: true)
+  expect fault?.is_kept == true
+  expect log == [:part(Part { time: read_time(noon), first_sensor: 0, values: [-20.0] }), :restart]
+}
+
+test "wherever a restart is cut or lands, keeping short lines neither loses it nor a value's end" {
+  sent: List<Celsius?> = [-20.5, none, -19.25, -1.5]
+  line = "T,{noon},1,-20.5,,-19.25,-1.5;"
+  restart = each("R;", "R,;", "R,12,3;", "R,{noon},watchdog;")
+  for kept in 0..=line.size {
+    for size in 1..=restart.size {
+      var log = List<Record>()
+      _ = add_line(edit log, seven, line[..kept] + restart[..size], keep_short: true)
+      expect log.pop() == :restart
+      expect log.all(record => record is :part(part) and sent.starts_with(part.values))
+    }
+  }
+}
