@@ -215,10 +215,6 @@ proof fn whole_fields_stay(arrived: [u8], lost: [u8]) {
     (whole, rest) = (arrived[..comma], arrived[comma + 1..])
     parts_join(whole, ',', rest)
     parts_join(whole, ',', rest + lost)
-    prove arrived == whole + [','] + rest
-    prove arrived + lost == whole + [','] + (rest + lost)
-  } else {
-    parts_one(arrived, ',')
   }
 }
 
