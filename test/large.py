@@ -4,11 +4,12 @@ import csv
 import os
 import subprocess
 from datetime import datetime, timedelta
+from pathlib import Path
 
 
-def thicknesses(options):
-    done = subprocess.run([os.environ["PROGRAM"], *options, "log"], capture_output=True, text=True,
-                          check=True)
+def thicknesses(options, exit_code=0):
+    done = subprocess.run([os.environ["PROGRAM"], *options, "log"], capture_output=True, text=True)
+    assert done.returncode == exit_code, done.stderr[-500:]
     return [(row["snow_m"], row["ice_m"], row["marks"])
             for row in csv.DictReader(done.stdout.splitlines())]
 
@@ -33,6 +34,11 @@ def check(sensors, spacing, hours):
 
     found = thicknesses(chain + [f"--ice-top=0.7@{number}" for number in range(1, hours + 1)])
     assert found == [("0.300", "1.300", "given_top top_differs no_position")] * hours, set(found)
+
+    # Every line loses its last character, and so its last sensor.
+    Path("log").write_text(Path("log").read_text().replace(";", ""))
+    found = thicknesses(chain + ["--keep-short"], exit_code=1)
+    assert found == [("0.200", "1.400", "incomplete no_position")] * hours, set(found)
 
 
 check(sensors=240, spacing=0.02, hours=2 * 365 * 24)

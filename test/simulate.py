@@ -88,3 +88,10 @@ def buoy(seed, days, sensors, per_line, spacing, **start):
             if rng.random() < 0.001:
                 lines.append(f"R,{stamp},watchdog;\n")
     return lines, truth, stuck_since
+
+
+def cut_lines(lines, seed, share):
+    """Drops the end of that share of the T lines, anywhere after the `T,`."""
+    rng = random.Random(seed + 2000)
+    return [line[:rng.randrange(2, len(line) - 1)] + "\n"
+            if line.startswith("T,") and rng.random() < share else line for line in lines]
