@@ -9,7 +9,7 @@ from multiprocessing import Pool
 from pathlib import Path
 
 sys.path.insert(0, str(Path(__file__).parent.parent / "test"))
-from simulate import ICE_TOP, buoy
+from simulate import ICE_TOP, buoy, cut_lines
 
 CHAINS = [(200, 20, 0.02), (100, 20, 0.04), (40, 8, 0.1)]
 SNOW_DEPTHS = [0, 0.03, 0.12, 0.3, 0.45]
@@ -18,40 +18,47 @@ YEARS = list(itertools.product(CHAINS, SNOW_DEPTHS, ICE_THICKNESSES)) * 4
 LAYERS = {"snow": ("surface", "ice_top"), "ice": ("ice_top", "ice_bottom")}
 
 
-def run(lines, options):
+def run(lines, options, exit_code=0):
     done = subprocess.run([sys.argv[1], *options], input="".join(lines), capture_output=True,
-                          text=True, check=True)
+                          text=True)
+    assert done.returncode == exit_code, done.stderr[-500:]
     return list(csv.DictReader(done.stdout.splitlines())), done.stderr
 
 
-def errors_in(rows, truth, top_from):
+def errors_in(rows, truth, label):
     """Lists the kind and the error of each thickness with no jump mark."""
     errors = []
     for row in rows:
         marks, depths = row["marks"].split(), truth[row["time"]]
         for top, (layer, sides) in enumerate(LAYERS.items()):
             if row[f"{layer}_m"] and not any(f"{side}_jump" in marks for side in sides):
-                kind = f"{top_from} top, {layer}, {'mild' if 'mild' in marks else 'not mild'}"
+                kind = f"{label}, {layer}, {'mild' if 'mild' in marks else 'not mild'}"
                 real = depths[top + 1] - depths[top]
                 errors.append((kind, abs(float(row[f"{layer}_m"]) - real)))
     return errors
 
 
 def measure_year(seed, start):
-    """Runs a year without --ice-top, and then with the true top."""
+    """Runs a year as it is, with the true top, and with a tenth of its T lines cut."""
     (sensors, per_line, spacing), snow, ice = start
     lines, truth, _ = buoy(seed, 330, sensors, per_line, spacing, snow=snow, ice=ice)
     chain = f"--sensors {sensors} --per-line {per_line} --spacing {spacing}".split()
     plain, _ = run(lines, chain)
     helped, warnings = run(lines, chain + [f"--ice-top={ICE_TOP}"])
+    cut = cut_lines(lines, seed, share=0.1)
+    skipped, _ = run(cut, chain, exit_code=1)
+    kept, _ = run(cut, chain + ["--keep-short"], exit_code=1)
 
     counts = Counter({f"years with a warning of {word}": int(word in warnings)
                       for word in ["thaw", "differs"]})
-    for name, rows in [("without", plain), ("with", helped)]:
-        counts.update(f"rows that have {cell}, {name} --ice-top"
+    for name, rows in [("without --ice-top", plain), ("with --ice-top", helped),
+                       ("with cut lines skipped", skipped), ("with cut lines kept", kept)]:
+        counts.update(f"rows that have {cell}, {name}"
                       for row in rows for cell in ["ice_bottom_m", "ice_m", "snow_m"] if row[cell])
     given = [row for row in helped if "given_top" in row["marks"].split()]
-    return counts, errors_in(plain, truth, "own") + errors_in(given, truth, "given")
+    return counts, (errors_in(plain, truth, "own top") + errors_in(given, truth, "given top")
+                    + errors_in(skipped, truth, "cut lines skipped")
+                    + errors_in(kept, truth, "cut lines kept"))
 
 
 if __name__ == "__main__":
