@@ -16,10 +16,12 @@ stuck sensor and a summer's day. With no file, it reads standard input.
 | `--spacing METERS` | Required. The distance between thermometers, from 0.001 to 1. |
 | `--stuck-after N` | How many equal readings in a row make a sensor suspect. The default is 6. Choose a count that spans about a day, such as 24 for hourly profiles. |
 | `--ice-top METERS[@PROFILE]` | The top of the ice as it was measured, from that profile on, or else from the first. It may be repeated. See [A given top](#a-given-top). |
+| `--keep-short` | Keep the values that did arrive on a `T` line that lost its end. See [Short lines](#short-lines). |
 | `--temperatures` | Print the profiles themselves: each sensor's depth, temperature and status. |
 
-It exits with 0, or with 1 if it skipped damaged lines. It lists those on standard error, and still
-prints every row. 2 means a wrong option or a file that can't be read, and 3 that output was lost.
+It exits with 0, or with 1 if there were damaged lines. It lists those on standard error, as `skipped`
+or `kept`, and still prints every row. 2 means a wrong option or a file that can't be read, and 3 that
+output was lost.
 
 ## The log
 
@@ -83,9 +85,9 @@ that has gone only a little way down can pass for thin ice. In spring, a bend in
 for the top of the ice. One profile can't settle that, and thin ice is printed all the same, since
 young ice matters. A row also gets the mark if its cold readings were lost.
 
-**A row without `mild` can still be about 0.4 m off,** or 0.6 m with a given top. These are the
-thicknesses with no jump mark on either side, in 180 simulated years with no `--ice-top`, as
-`slow/accuracy.py tmp/icebuoy` measures them:
+**A row without `mild` can still be about 0.4 m off,** or 0.6 m with a given top, or 0.9 m if lines
+were cut. These are the thicknesses with no jump mark on either side, in 180 simulated years with no
+`--ice-top` and no cut lines, as `slow/accuracy.py tmp/icebuoy` measures them:
 
 | | How many | 95% were within | 0.3 m or more off | The worst |
 |-|-:|-:|-:|-:|
@@ -145,6 +147,43 @@ that's wrong or out of date adds its own error.** These are the limits:
   that lost its cold readings. Give the top again, from a later profile.
 - A typing slip gets no warning if no profile shows a top of its own.
 
+## Short lines
+
+A weak link often drops the end of a line, and that line is then skipped. `--keep-short` keeps its
+*whole* values, which are those that a comma follows, even if they're empty. With `--per-line 8`,
+
+    T,2027-01-01T12:00:00Z,2,-7.81,-7.19,,-6.00,-5
+
+gives sensors 9 to 12 their values, and is listed as `kept line 1: no ; at the end`. The exit code is
+still 1. The `-5` is dropped, since it may be the start of `-5.38`. Sensors 13 to 16 are `missing`,
+unless another copy of the part supplies them, before or after it. Otherwise the line joins or starts a
+profile as any part does, and its values are judged and used like any others, with no mark of their own.
+If the line has an `R` after its last comma, it's kept and then counts as a restart.
+
+These are still skipped:
+- A line with a bad time or part number, or a whole value that can't be read.
+- A line with no whole value, or with as many as its part should have, or more.
+- **A line that has its closing `;` but too few values.** It lost them somewhere other than its end, so
+  the rest could land at the wrong depth.
+- Any other damaged line, such as a cut position.
+
+With a tenth of the `T` lines cut in the same 180 years, the option raised the rows with an ice thickness
+from 69,082 to 77,420, and those with a snow thickness from 78,089 to 84,740. These are the ice
+thicknesses with neither `mild` nor a jump mark on either side:
+
+| | How many | 95% were within | 0.3 m or more off | The worst |
+|-|-:|-:|-:|-:|
+| Cut lines skipped | 65,454 | 0.04 m | 13 | 0.42 m |
+| Cut lines kept | 73,473 | 0.04 m | 16 | 0.93 m |
+
+In that worst row, 28 sensors in autumn ice were missing, and a bend above them passed for the bottom.
+These are the other limits:
+- The last value is lost even if only the `;` was cut off.
+- **A line that lost something from its middle as well as its end looks like any short line,** so its
+  values can be kept at the wrong depth. So can those of a cut line if `--per-line` is wrong.
+- A short line can only contradict a profile by the values that it kept. So if a restart record vanishes
+  and the next reading has the very same time, the two are a little likelier to be joined.
+
 ## Stuck sensors
 
 A sensor that repeats its value is called stuck if the others show that it should have moved, or that
@@ -164,9 +203,16 @@ the value is out of place. NOTES.md has the rules. These are their limits:
 
 **Proved, for every input:**
 - A part's time, its place on the chain and each of its values come from their own fields of its
-  line, which has to end in `;` and have just the right number of values. In a profile, each sensor
-  has the value from the line that covers it, or none if there's no such line. So a missing line
-  shifts nothing.
+  line. Unless it's kept by `--keep-short`, that has to end in `;` and have just the right number of
+  values. In a profile, each sensor has the value from the line that covers it, or none if there's no
+  such line. So a missing line shifts nothing.
+- A damaged line is kept just when `--keep-short` is given, it's short, its whole values can be read,
+  and it doesn't have its own `;` with too few values. It then gives all of its whole values and no
+  others, before any restart that it counts as. Any other line adds the same records with the option as
+  without it.
+- Whatever was lost from the end of a line, each value that's kept is the one that was sent for that
+  sensor. So a value that was cut off never becomes a reading. That nothing is kept wrongly when another
+  record runs on from the cut is only tested.
 - A comment that ends in a whole restart record is reported, and becomes a restart record. Blank lines
   add nothing, and nor do other comments, unless they have a CR inside. Any other line with an `R` in
   it becomes a restart record, whole or damaged. So does a damaged line that doesn't begin with `T,`
@@ -206,7 +252,9 @@ Stet's own reading of a number or a time as right, and say nothing of a run that
 
 **Only tested:**
 - Passing each line to the reader, and writing the CSV. The whole command is compared with a model,
-  on drawn logs with restarts and with lost, cut and repeated lines.
+  on drawn logs with restarts and with lost, cut and repeated lines, with and without `--keep-short`.
+  That covers the words `kept` and `skipped`, and the exit code. On simulated years, kept lines give the
+  same rows as whole ones in which the lost sensors didn't answer.
 - Reading the values of `--ice-top`, its warnings, and who has a say in a jump mark. The rows' depths
   and the warnings are compared with a model, on simulated years with right and wrong tops.
 - That a sound line is accepted and isn't taken for a restart, and everything about positions.
