@@ -202,50 +202,53 @@ the value is out of place. NOTES.md has the rules. These are their limits:
 ## What's proved, and what isn't
 
 **Proved, for every input:**
-- A part's time, its place on the chain and each of its values come from their own fields of its
-  line. Unless it's kept by `--keep-short`, that has to end in `;` and have just the right number of
-  values. In a profile, each sensor has the value from the line that covers it, or none if there's no
-  such line. So a missing line shifts nothing.
-- A damaged line is kept just when `--keep-short` is given, it's short, its whole values can be read,
-  and it doesn't have its own `;` with too few values. It then gives all of its whole values and no
-  others, before any restart that it counts as. Any other line adds the same records with the option as
-  without it.
-- Whatever was lost from the end of a line, each value that's kept is the one that was sent for that
-  sensor. So a value that was cut off never becomes a reading. That nothing is kept wrongly when another
-  record runs on from the cut is only tested.
-- A comment that ends in a whole restart record is reported, and becomes a restart record. Blank lines
-  add nothing, and nor do other comments, unless they have a CR inside. Any other line with an `R` in
-  it becomes a restart record, whole or damaged. So does a damaged line that doesn't begin with `T,`
-  or `P,`.
-- No profile spans a restart record, or has parts with different times. One only ends at a restart,
-  at a part that has another time or contradicts it, or with the log.
-- Every part that was read is in exactly one profile, and each profile gets one row, in order. There
-  each sensor still has its own value and place, however it was judged.
-- A row's own depths come from its own good readings alone, so none is carried over. What a stuck or
-  rejected sensor reads makes no difference to them. Which readings are good does depend on the
-  whole log, and on the values of failed neighbors.
-- A given top is never used before its start, once the next has started, or from the thaw that ends it
-  onward. A row says `given_top` just when one is in force, the profile isn't too uniform, and it has
-  no top of its own within 0.06 m. It says `top_differs` just when that replaced a top. It then has the
-  given top, and loses just the depths that cross it. Every other depth is the one that the row has
-  without the option.
-- With a given top too, a profile that's too uniform gives no thickness, and none is negative.
-- A row has the mark `mild` just when it has a top or a bottom of the ice, and none of its good
-  readings is -12 °C or colder.
-- A sensor that reads seawater is only called stuck if, while it held that value, one beneath it read
-  at least 1 °C colder. That one is within 0.2 m, rounded up to whole spacings. That it hadn't failed
-  itself is only tested, and three or more that drift side by side can still mislead.
+- **A missing line never shifts a reading to another sensor.** A part's time, its place on the chain and
+  its values come from their own fields of its line. The line has to end in `;` and have just the right
+  number of values, unless `--keep-short` keeps it. In a profile, each sensor has the value from the
+  line that covers it, or none if there's no such line.
+- **`--keep-short` keeps just the lines that [Short lines](#short-lines) describes.** Each gives all of
+  its whole values and no others, before any restart that it counts as. Every other line is read as it
+  is without the option.
+- **A value that was cut off never becomes a reading.** If a line lost only its end, each value that's
+  kept is the one that was sent for that sensor. What happens when another record runs on from the cut
+  is only tested.
+- **A restart isn't lost as long as its `R` is left,** except in a comment. Any other line with an `R`
+  counts as a restart, and so does a damaged line that doesn't begin with `T,` or `P,`. A comment counts
+  as one, and is reported, if it ends in a whole restart record. Blank lines add nothing, and nor do
+  other comments, unless they have a CR inside.
+- **No profile spans a restart, or has parts with different times.** One only ends at a restart, at a
+  part that has another time or contradicts it, or with the log.
+- **No part that was read is lost.** It's in exactly one profile, and each profile gets one row, in
+  order. There each sensor still has its own value and place, however it was judged.
+- **No depth is carried over from another profile.** Without `--ice-top`, a row's depths come from its
+  own good readings alone, whatever its stuck or rejected sensors read. Which readings are good does
+  depend on the whole log, and on the values of failed neighbors.
+- **A given top is used just as [A given top](#a-given-top) describes:** never before its start, once
+  the next has started, or from its thaw onward. It empties just the depths that cross it, and changes
+  no others. A row says `given_top` just when it got that top, and `top_differs` just when that replaced
+  its own.
+- **With a given top too, no thickness is negative,** and a profile that's too uniform gives none.
+- **A row says `mild`** just when it has a top or a bottom of the ice, and none of its good readings is
+  -12 °C or colder.
+- **A sensor that reads seawater is only called stuck if one beneath it read at least 1 °C colder,** in
+  some profile where it had that value. That one is within 0.2 m, rounded up to whole spacings. The
+  colder reading isn't proved to be right. A single wrong one can have a healthy sensor called stuck,
+  for as long as it holds its value.
 
 **Checked on every profile's own depths, by a check that's proved.** What fails is left unknown:
 - If the good readings span less than 2.5 °C, or none is colder than -2.5 °C, both thicknesses are
-  unknown. That covers a summer profile, however warm the air is.
+  unknown. So warm air alone gives no thickness, but summer ice that's still cold inside may.
 - A boundary has a good sensor within 0.1 m on each side, and two within 0.3 m that differ by
-  0.5 °C. On a coarse chain, both distances stretch to two spacings.
+  0.5 °C. Each distance stretches to two spacings, if that's more.
 - No thickness is negative, and the surface is above the bottom.
-- No surface has a sensor that's plainly in the air below it, and no top of the ice has one that's
-  plainly in the ice above it, by the allowances in NOTES.md. This check empties no other depth,
-  except a top of the ice that's at an emptied surface, and it moves none. "Plainly" is judged by the
-  fitted lines and the air's mean, which are only tested, and before a depth is rounded to 1 mm.
+- No surface has a good sensor below it that's plainly in the air, and no top of the ice has one above
+  it that's plainly in the ice. Such a depth is emptied, and never moved. No other is emptied with it,
+  except a top of the ice that's right at an emptied surface. NOTES.md says what "plainly" means. It's
+  judged by the fitted lines and the air's mean, which are only tested.
+
+**A depth can pass these checks and still be wrong.** In particular, a lost or cut line can move a
+boundary instead of hiding it. [REVIEWS.md](REVIEWS.md) has rows in which that made the snow 0.36 m too
+thick, or 0.5 m too thin.
 
 The proofs begin with one line's bytes and end with the rows, before they're printed. They take
 Stet's own reading of a number or a time as right, and say nothing of a run that crashes.
