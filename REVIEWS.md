@@ -87,3 +87,82 @@ These follow the written rules or limits, and each was seen. They could still hu
 - **A `T` record that runs on from a comment is lost** with exit code 0. The row does say `incomplete`.
 - **`bare_ice` is left off if the bottom is unknown,** even with `snow_m` 0.000 from a given top that's
   right at the surface. NOTES.md says that such a top makes `bare_ice`.
+
+## 2027-01-09, a second look: sensors that fail, with every line whole
+
+The review above was mostly about damaged lines. This one ran about 1,200 simulated years in which the
+chain itself failed: a block, its upper or lower end or all of it froze, went to one value or sent 85,
+or one sensor drifted or flickered. It also put one wrong value into each of 120,000 drawn profiles.
+
+**Tried, with nothing wrong:** a whole chain that freezes; 12,000 drawn logs with extreme values, 1 to 60
+sensors and spacings from 0.001 to 1 m, with no crash and no depth off the chain; the years 0 and 9999,
+leap seconds and microseconds. 200 profiles from 2,000 sensors took 1 to 10 s, or up to 32 s if the
+values were random.
+
+Inputs are for `--sensors 24 --per-line 8 --spacing 0.1`, unless they say otherwise.
+
+### Bugs, worst first
+
+**5. When the lower chain freezes at its last values, most of it stays `good`, and its old bottom is
+printed for the rest of the log.** Take twenty daily readings like this one. Sensor 9 reads -8.6 on the
+first day and -8.7 on the second. From the fourth day, all of part 1 gets 0.5 °C colder each day, while
+parts 2 and 3 never change.
+
+    T,2027-01-03T00:00:00Z,1,-25.8,-25.8,-25.8,-25.8,-18.8,-11.8,-10.8,-9.8;
+    T,2027-01-03T00:00:00Z,2,-8.8,-7.8,-6.8,-5.8,-4.8,-3.8,-2.8,-1.8;
+    T,2027-01-03T00:00:00Z,3,-1.8,-1.8,-1.8,-1.8,-1.8,-1.8,-1.8,-1.8;
+
+- Right: sensors 9 to 15 are stuck, and the bottom and `ice_m` are empty. Sensor 8, in the same ice, fell
+  by 8.5 °C while they stood still. That's what is printed if sensor 9 reads -8.8 on the first two days
+  too. SPEC.md has the command identify stuck sensors, and README.md's limits don't name this case.
+- Got: only sensor 9 is stuck. Rows 4 to 20 have `ice_bottom_m` 1.500 and `ice_m` 1.000, with no `mild`,
+  `unchanged` or jump mark. The letter of NOTES.md's rule on the nearest sensor that changed allows it.
+- It's the usual outcome. In 89 simulated years in which the chain froze from 0.3 m or more above the
+  bottom down to its end, 63 still printed a bottom in over 200 later rows. One printed 2.922 m from
+  December into July, while the true bottom went down to 3.69 m. With the true `--ice-top`, that year
+  had 763 ice thicknesses more than 0.3 m off, with none of those marks.
+
+**6. One sensor in the ice that reads 0.7 °C too cold becomes the top of the ice, in rows marked `ok`.**
+With `--sensors 120 --per-line 8 --spacing 0.02`, take ten daily readings of bare ice from 0.3 to 1.8 m,
+each with a position. A sensor at depth `d` reads `-1.8 - g * (1.8 - min(max(d, 0.3), 1.8))`, to two
+decimals, where `g` is 14, 14.5 and 13.5 in turn. Sensor 83 always reads 0.7 less than that.
+
+- Right: no snow and 1.500 m of ice, as without that error, or else unknown. The slope is the same above
+  and below sensor 83. A test is named "a sensor that's a little off, in the air, the ice or the sea,
+  isn't a boundary", and README.md has a row without `mild` about 0.4 m off at worst.
+- Got: seven rows with `ice_top_m` 1.660, `snow_m` 1.360 and `ice_m` 0.140, marked `ok`. The other three
+  have no top, so nothing outvotes them. A right `--ice-top 0.3` is warned of as one that `differs`.
+- It was also seen under 0.1 m of snow, with sensors 41, 47, 59, 65 and 77, and in noisy simulated years
+  at spacings of 0.02 and 0.04 m. There, an error of -0.75 °C left up to 70 rows of a year more than
+  0.3 m off, and the worst 0.98 m, with no `mild` or jump mark.
+
+**7. A spike just under the ice is kept, and the healthy sensor above it is blamed.** This is 1.15 m of
+bare ice, and sensor 17 is 1 °C too cold:
+
+    T,2027-01-01T00:00:00Z,1,-36.3,-36.3,-36.3,-36.3,-33.3,-30.3,-27.3,-24.3;
+    T,2027-01-01T00:00:00Z,2,-21.3,-18.3,-15.3,-12.3,-9.3,-6.3,-3.3,-1.8;
+    T,2027-01-01T00:00:00Z,3,-2.8,-1.8,-1.8,-1.8,-1.8,-1.8,-1.8,-1.8;
+
+- Right: sensor 17 is rejected, as it is when the ice slopes by 20 °C/m and not 30. The top is at 0.300
+  and the bottom at 1.450, as when it reads -1.8, or else they're unknown.
+- Got: sensor 16 is rejected, `ice_top_m` is 1.400 and `snow_m` 1.100, with no `mild`.
+- Make it the fifth of ten daily readings, whose others have no spike, and whose distances from -1.8 are
+  multiplied by 1, 0.9 and 0.8 in turn. The row then gets `ice_top_jump`. But sensor 16, which only ever
+  read the sea, is stuck in all ten rows, against rule 5. Unlike bug 3, this takes no damaged line, and
+  just one wrong value.
+
+### For the owner to decide
+These follow the written rules, and each was seen. README.md doesn't warn of them.
+- **If all the sensors above the sea freeze, one flicker in the sea keeps the rows `ok`.** Repeat bug 5's
+  reading, with sensor 21 at -1.8 and -1.75 in turn: none is stuck, and no row is `unchanged`. A simulated
+  year printed December's 0.45 m of snow until August, when there was none. Should air that never
+  changes count as stuck?
+- **A block that sticks at the sea's temperature inside the ice is found only in its last 0.2 m.** With
+  sensors 7 to 11 at -1.8, only 10 and 11 were stuck. When the whole lower chain went to -2 °C, none was,
+  and one row put the bottom at 0.914 m for 1.76 m, with no `mild` or jump mark.
+- **A clock that restarts from the same date makes right depths jump.** Four runs of 25 daily readings,
+  each from 1 January, with ice that grew 1 cm a day: all 100 bottoms were within 1 mm, and all were
+  marked `ice_bottom_jump`.
+- **Such a clock can also give a row the position from before the restart,** with no `old_position`,
+  though a new position follows the reading by two minutes.
+- **A position of `0,0` is printed as real.** Does the receiver send that when it has no fix?
