@@ -1,10 +1,5 @@
 # Notes
 
-## Open question
-Should `--keep-short` keep a line that has its closing `;` but too few values? The ticket's definition
-of a short line takes it in. But that line didn't lose its end, so nothing says which values are gone,
-and keeping the rest could break rule 1. It's skipped, as it is without the option.
-
 ## Rules that must always hold
 1. A missing or damaged line never shifts a reading to the wrong depth.
 2. Parts from either side of a restart record are never joined, even if it's a whole one that ends a
@@ -35,6 +30,7 @@ and keeping the rest could break rule 1. It's skipped, as it is without the opti
   sound, and it has at least one whole value, but fewer than its part should have. Its whole values are
   kept if they can all be read, and it says nothing of its part's other sensors.
 - A short line isn't kept if it has too few values and its own `;`, which is one with no `R` before it.
+  Keeping it could break rule 1, and the owner has settled that it's skipped, even with `--keep-short`.
   One with the right number of values is kept even if its last can't be read.
 - A restart that ends in a whole `T` or `P` record is damaged, and so is a comment with a CR inside.
 - A damaged line counts as a restart if it has an `R` in it, or doesn't begin with `T,` or `P,`.
