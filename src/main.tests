@@ -212,7 +212,7 @@ test "bare ice that's colder than the air isn't counted as air" with scenarios {
 fn daily_log(month: Str, profiles: [List<Text>]) -> Text {
   var log = ""
   for day, parts in profiles {
-    stamp = "2027-{month}-0{day + 1}T00:00:00Z"
+    stamp = "2027-{month}-{(day + 1).zero_pad(2)}T00:00:00Z"
     log.add("P,{stamp},85,10;\n")
     for index, values in parts { log.add("T,{stamp},{index + 1},{values};\n") }
   }
@@ -224,7 +224,7 @@ fn daily_log(month: Str, profiles: [List<Text>]) -> Text {
 fn expect_days(options: Str, month: Str, profiles: [List<Text>], rows: [Text]) {
   var stdout: Text = report.summary_header
   for day, cells in rows {
-    stamp = "2027-{month}-0{day + 1}T00:00:00Z"
+    stamp = "2027-{month}-{(day + 1).zero_pad(2)}T00:00:00Z"
     stdout.add("{day + 1},{stamp},85,10,{stamp},{cells}\n")
   }
 
@@ -950,4 +950,25 @@ test "however copies of lines are cut, each sensor gets the value that was sent,
     expect run_command("{seven_kept} --stuck-after 99", input: input)
       == CommandResult { exit_code: if stderr == "" { 0 } else { 1 }, stdout, stderr }
   })
+}
+
+test "a lower chain that freezes is stuck, though its first sensor stopped last" with scenarios {
+  first_line = snowy[0].split(',').map(value => chain.Celsius.read(value) else panic("a number"))
+  january = List<List<Text>>.filled_by(10, day => {
+    chill = chain.Celsius.units(5000 * max(day - 2, 0))
+    ninth = ["-8.6", "-8.7"].get(day) else "-8.8"
+    [
+      first_line.map(value => "{value - chill}").join(","),
+      "{ninth},-7.8,-6.8,-5.8,-4.8,-3.8,-2.8,-1.8",
+      sea,
+    ]
+  })
+
+  rows: List<Text> = [
+    "0.300,0.498,,0.198,,,10..15,,unclear bad_sensors",
+    "0.300,0.499,,0.199,,,10..15,,unclear bad_sensors",
+    "0.300,0.500,,0.200,,,9..15,,unclear bad_sensors unchanged",
+  ]
+  later = List<Text>.filled(7, "0.300,0.500,,0.200,,,9..15,,unclear bad_sensors")
+  expect_days(example_chain, "01", january, rows + later)
 }
