@@ -417,3 +417,64 @@ test "a sea that warms past -1 °C by steps of less than 1 °C isn't stuck" {
   history = screened((day, sensor, real) => if sensor >= 13 { steps[min(day, last)] } else { real })
   expect history.all(row => with_status(row, "stuck").is_empty())
 }
+
+// The last day on which a sensor's value changes, or on which it answers at all.
+data Ending { day: Day, falls_silent: Bool }
+
+// Until the fourth day, everything above the sea drifts by 1/16 °C a day. Then it cools by 3 °C.
+fn drifting_then_cooling(day: Int, sensor: Int) -> Celsius {
+  chill = Celsius.units(625 * min(day, 3) + 5000 * max(day - 3, 0))
+  true_temperature(0, sensor) - if sensor < 13 { chill } else { 0 }
+}
+
+test "in whatever order a block's sensors stop, each is stuck from its first repeated value" (
+  endings: [Ending; 13],
+) {
+  // The block is the lower chain, the upper chain or the middle.
+  for (first, end) in [(3, 13), (6, 13), (10, 13), (0, 4), (0, 10), (4, 9)] {
+    history = screened((day, sensor, _) => {
+      if not (first <= sensor < end) { return drifting_then_cooling(day, sensor) }
+      ending = endings[sensor]
+      if ending.falls_silent and day > ending.day { return none }
+      drifting_then_cooling(min(day, ending.day), sensor)
+    })
+
+    for day, row in history {
+      frozen = List<Int>
+        .filled_by(end - first, at => first + at)
+        .filter(sensor => day >= endings[sensor].day and not endings[sensor].falls_silent)
+      expect with_status(row, "stuck") == frozen
+    }
+  }
+}
+
+// Calling everything stuck that's beyond a failed sensor would pass that test.
+test "steady ice is spared if the snow only swings while the sensor between them works" {
+  failure = each("frozen", "stuck far off", "silent")
+  history = screened((day, sensor, _) => {
+    real = true_temperature(0, sensor)
+    if sensor < 5 { return real - Celsius.units(10_000 * min(day, 3)) }
+    if sensor > 5 { return real }
+    if day <= 3 { return real + Celsius.units(day % 2 * 625) }
+    match failure {
+      "frozen" => real
+      "stuck far off" => -45.0
+      else => none
+    }
+  })
+
+  expect history.all(row => row[6..].all(reading => reading is :good(_)))
+}
+
+test "the search only goes past a sensor that's lost for six profiles in a row" {
+  lost: List<Int> = each([2, 3, 4, 5, 6], [1, 2, 3, 5, 6, 7], [2, 3, 4, 5, 6, 7])
+  history = screened((day, sensor, _) => {
+    real = true_temperature(0, sensor)
+    if sensor < 5 { return real - Celsius.units(10_000 * day) }
+    if sensor > 5 { return real }
+    if lost.has(day) { none } else { real + Celsius.units(day % 2 * 625) }
+  })
+
+  expect with_status(history[0], "stuck")
+    == if lost == [2, 3, 4, 5, 6, 7] { [6, 7, 8, 9, 10, 11, 12] } else { [] }
+}

@@ -4,7 +4,7 @@ import csv
 import os
 import subprocess
 
-from simulate import buoy
+from simulate import buoy, freeze_lower_chain
 
 BOUNDARIES = ["surface", "ice_top", "ice_bottom"]
 
@@ -79,6 +79,12 @@ def check_mild(readings, rows, truth):
             assert abs(float(row["ice_m"]) - (bottom - top)) < 0.3, row
 
 
+def check_frozen_chain(lines, truth, seed, chain):
+    frozen, stopped = freeze_lower_chain(lines, truth, seed, *chain)
+    stale = [row for row in run(frozen, *chain) if row["time"] > stopped and row["ice_bottom_m"]]
+    assert not stale, f"a frozen chain gave a bottom in {len(stale)} later rows"
+
+
 def check_year(seed, sensors, per_line, spacing, least_known, **start):
     print(f"seed {seed}: {sensors} sensors, {spacing} m apart, {start}")
     lines, truth, stuck_since = buoy(seed, 330, sensors, per_line, spacing, **start)
@@ -88,6 +94,7 @@ def check_year(seed, sensors, per_line, spacing, least_known, **start):
     check_stuck(readings, truth, stuck_since, spacing)
     check_boundaries(rows, truth, spacing, least_known)
     check_mild(readings, rows, truth)
+    check_frozen_chain(lines, truth, seed, (sensors, per_line, spacing))
 
 
 check_year(11, 200, 20, 0.02, least_known=0.7, snow=0.12, ice=1.1)

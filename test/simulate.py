@@ -95,3 +95,29 @@ def cut_lines(lines, seed, share):
     rng = random.Random(seed + 2000)
     return [line[:rng.randrange(2, len(line) - 1)] + "\n"
             if line.startswith("T,") and rng.random() < share else line for line in lines]
+
+
+def rewrite(lines, per_line, report):
+    """Replaces each value in a sound log by `report(time, sensor, value)`."""
+    def rewritten(line):
+        _, stamp, part, *cells = line.rstrip(";\n").split(",")
+        values = [report(stamp, sensor, float(cell))
+                  for sensor, cell in enumerate(cells, (int(part) - 1) * per_line)]
+        return f"T,{stamp},{part},{','.join(f'{value:g}' for value in values)};\n"
+
+    return [rewritten(line) if line.startswith("T,") else line for line in lines]
+
+
+def freeze_lower_chain(lines, truth, seed, sensors, per_line, spacing):
+    """Stops each sensor from somewhere in the ice downward, in any order, within ten winter days.
+
+    Returns the log, and the time by which they've all stopped."""
+    rng = random.Random(seed + 3000)
+    times = list(truth)[rng.randrange(200, 600):][:40]
+    first = round(rng.uniform(ICE_TOP, truth[times[0]][2] - 0.3) / spacing)
+    stops_at, held = {sensor: rng.choice(times) for sensor in range(first, sensors)}, {}
+
+    def report(time, sensor, value):
+        return held.setdefault(sensor, value) if time >= stops_at.get(sensor, "never") else value
+
+    return rewrite(lines, per_line, report), times[-1]
