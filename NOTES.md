@@ -46,8 +46,11 @@
   0.5 °C if it's repeated `--stuck-after` times, unless it's seawater's.
 - Ice that didn't change at all is steady if it runs down to the sea with no step of more than 1 °C,
   or 30 °C/m if that's more. The search upward ends at a trusted sensor that isn't in the sea.
+- A sensor that's stuck, or has no good reading for any other reason, says nothing of those profiles.
+  If there are `--stuck-after` of them in a row, the search goes on past it for just those, upward or
+  downward, even if it changed at other times. So it doesn't matter which sensor of a block stopped first.
 - From -2.5 to 0.5 °C, where freezing or melting can hold a sensor still, the only change that
-  counts is of colder ice beneath it. So one that sticks at the sea's temperature is found only if
+  counts is the nearest beneath it, and only of colder ice. So one that sticks at the sea's temperature is found only if
   it's frozen in.
 - A sensor in the sea is stuck if it holds a value that's 1 °C from the seawater above it. That
   takes three sensors of seawater, and one above them that's 1 °C different, or they could be air.

@@ -89,15 +89,21 @@ pub fn screen(profiles: [Profile], chain: Chain, min_repeats: Repeats) -> List<L
 
   for sensor in 0..chain.sensors { set_aside_sudden_holds(edit history, sensor, min_repeats) }
 
-  // This goes from the top down, so that `is_wrong_for_the_sea` can look past stuck sensors.
+  // This goes from the top down, so that a search upward can look past stuck sensors.
   for sensor in 0..chain.sensors {
     // Marking a sensor changes no value, and spares the sea.
     invariant keeps_values(history, profiles) and spares_the_sea(history, profiles, chain)
 
     for hold in holds(history, sensor) {
-      if hold.profiles.size < min_repeats or not is_stuck(hold, history, chain) { continue }
-      for at in hold.profiles { history[at][sensor] = :stuck(hold.temperature) }
+      if hold.profiles.size >= min_repeats and is_stuck(hold, history, chain, min_repeats) {
+        for at in hold.profiles { history[at][sensor] = :stuck(hold.temperature) }
+      }
     }
+  }
+
+  // On the way down, the sensors beneath hadn't been judged yet, so a stuck one could hide a move.
+  for sensor in reverse 0..chain.sensors {
+    mark_by_moves_beneath(edit history, sensor, min_repeats)
   }
 
   loop {
@@ -111,6 +117,27 @@ pub fn screen(profiles: [Profile], chain: Chain, min_repeats: Repeats) -> List<L
     }
 
     if not has_found { return history }
+  }
+}
+
+fn mark_by_moves_beneath(edit history: [List<Reading>], sensor: Size, min_repeats: Repeats) {
+  // It changes no value, and leaves alone whatever reads seawater.
+  claim history.size == (old history).size and every at, row in history {
+    row.size == (old history)[at].size and every place, reading in row {
+      reading.value() == (old history)[at][place].value()
+        and (reading == (old history)[at][place]
+          or (reading is :stuck(held) and not (-2.5 <= held <= -1)))
+    }
+  }
+
+  for hold in holds(history, sensor) {
+    first = history[hold.profiles[0]]
+    if hold.profiles.size >= min_repeats
+        and first[sensor] is not :stuck(_)
+        and not may_be_freezing_or_melting(hold.temperature)
+        and widest_move(hold, history, 1, first.size - 1 - sensor, min_repeats) >= telling_move {
+      for at in hold.profiles { history[at][sensor] = :stuck(hold.temperature) }
+    }
   }
 }
 
@@ -192,7 +219,7 @@ fn holds(history: [List<Reading>], sensor: Size) -> List<Hold> {
   found
 }
 
-fn is_stuck(hold: Hold, history: [List<Reading>], chain: Chain) -> Bool {
+fn is_stuck(hold: Hold, history: [List<Reading>], chain: Chain, min_repeats: Repeats) -> Bool {
   claim if result and -2.5 <= hold.temperature <= -1 {
     any at in hold.profiles {
       at < history.size and any lower, reading in history[at] {
@@ -207,11 +234,11 @@ fn is_stuck(hold: Hold, history: [List<Reading>], chain: Chain) -> Bool {
 
   is_seawater = readings.is_seawater(hold.temperature)
   reach = if is_seawater { sea_reach.units.ceil_div(chain.spacing.units) } else { chain.sensors }
-  below = nearest_change(hold, history, 1, min(reach, chain.sensors - 1 - hold.sensor))
+  below = nearest_change_below(hold, history, min(reach, chain.sensors - 1 - hold.sensor))
 
   // Freezing or melting can hold a sensor still whatever happens above it, but not with colder ice
   // changing right beneath it.
-  if readings.coldest_seawater <= hold.temperature <= warmest_melt {
+  if may_be_freezing_or_melting(hold.temperature) {
     return below is some(spread)
       and has_moved(below, telling_move)
       and spread.low + telling_step <= hold.temperature
@@ -219,23 +246,50 @@ fn is_stuck(hold: Hold, history: [List<Reading>], chain: Chain) -> Bool {
 
   if has_moved(below, telling_move) { return true }
 
-  above = nearest_change(hold, history, -1, reach_above(hold, history))
-  has_moved(above, snow_move)
-    or (has_moved(above, telling_move) and not is_on_steady_ice(hold, below, history, chain))
+  above = widest_move(hold, history, -1, hold.sensor, min_repeats)
+  above >= snow_move
+    or (above >= telling_move and not is_on_steady_ice(hold, below, history, chain))
 }
 
-// The sensors above have been judged already. So if one is mostly trusted and didn't change either,
-// what happened further up doesn't count. One in the sea is passed over, since it never changes.
-fn reach_above(hold: Hold, history: [List<Reading>]) -> Int {
-  for distance in 1..=hold.sensor {
-    trusted = hold.profiles.count(at => {
-      history[at][hold.sensor - distance] is :good(value) and not readings.is_seawater(value)
-    })
+fn may_be_freezing_or_melting(temperature: Celsius) -> Bool {
+  readings.coldest_seawater <= temperature <= warmest_melt
+}
 
-    if trusted * 2 > hold.profiles.size { return distance }
+// How far the nearest working sensor in a direction moved during the hold. Those sensors have to
+// have been judged already.
+//
+// If one changed, or is mostly trusted, what happened beyond it doesn't count. One in the sea is
+// passed over, since it never changes. But a sensor says nothing of a stretch in which it had
+// failed, so there the search goes on.
+fn widest_move(
+  hold: Hold,
+  history: [List<Reading>],
+  direction: Int,
+  reach: Int,
+  min_repeats: Repeats,
+) -> Celsius {
+  var widest: Celsius = 0
+  var stretches: List<[Size]> = [hold.profiles]
+  for distance in 1..=reach {
+    neighbor = hold.sensor + direction * distance
+    var unseen = List<[Size]>()
+    for stretch in stretches {
+      values = stretch.filter_map(at => history[at][neighbor].if_good())
+      move = spread_of(values).map(spread => spread.high - spread.low) else 0
+      widest = max(widest, move)
+      if move > 0 or values.count(value => not readings.is_seawater(value)) * 2 > stretch.size {
+        failures = stretch.split_where(at => history[at][neighbor] is :good(_))
+        unseen.append(failures.filter(failure => failure.size >= min_repeats))
+      } else {
+        unseen.push(stretch)
+      }
+    }
+
+    if unseen.is_empty() { break }
+    stretches = unseen
   }
 
-  hold.sensor
+  widest
 }
 
 fn is_on_steady_ice(hold: Hold, below: Spread?, history: [List<Reading>], chain: Chain) -> Bool {
@@ -264,27 +318,27 @@ fn has_moved(side: Spread?, least: Celsius) -> Bool {
   side is some(spread) and spread.high - spread.low >= least
 }
 
-// Finds the nearest sensor in a direction that changed at all during the hold, which looks past the
-// rest of a block that stuck together.
-fn nearest_change(hold: Hold, history: [List<Reading>], direction: Int, reach: Int) -> Spread? {
+// Finds the nearest sensor beneath that changed at all during the hold, which looks past the rest
+// of a block that stuck together.
+fn nearest_change_below(hold: Hold, history: [List<Reading>], reach: Int) -> Spread? {
   claim if result is some(spread) {
     any distance in 1..=reach {
       any at in hold.profiles {
-        history.get(at)?.get(hold.sensor + direction * distance) is some(:good(low))
-          and low == spread.low
+        history.get(at)?.get(hold.sensor + distance) is some(:good(low)) and low == spread.low
       }
     }
   }
 
   for distance in 1..=reach {
-    neighbor = hold.sensor + direction * distance
-    values = hold.profiles.filter_map(at => history[at][neighbor].if_good())
-    if values.min() is some(low) and values.max() is some(high) and low < high {
-      return Spread { low, high }
-    }
+    values = hold.profiles.filter_map(at => history[at][hold.sensor + distance].if_good())
+    if spread_of(values) is some(spread) and spread.low < spread.high { return spread }
   }
 
   none
+}
+
+fn spread_of(values: [Temperature]) -> Spread? {
+  Spread { low: try values.min(), high: try values.max() }
 }
 
 // Nothing moves in the sea, so a sensor that's stuck there shows only by its value.
