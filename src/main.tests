@@ -972,3 +972,19 @@ test "a lower chain that freezes is stuck, though its first sensor stopped last"
   later = List<Text>.filled(7, "0.300,0.500,,0.200,,,9..15,,unclear bad_sensors")
   expect_days(example_chain, "01", january, rows + later)
 }
+
+test "one sensor that reads 0.7 °C too cold isn't the top of the ice" with scenarios {
+  // Bare ice from 0.3 to 1.8 m, which is this much colder at each sensor than at the next.
+  steps: List<chain.Celsius> = [0.28, 0.29, 0.27]
+  january = steps.map(step => {
+    values = List<Text>.filled_by(120, sensor => {
+      error: chain.Celsius = if sensor == 82 { -0.7 } else { 0 }
+      "{-1.8 - step * (90 - sensor).clamp(0, 75) + error}"
+    })
+
+    values.chunks(8).map(part => part.join(","))
+  })
+
+  rows = List<Text>.filled(3, "0.300,,1.800,,,,,,unclear")
+  expect_days("--sensors 120 --per-line 8 --spacing 0.02", "01", january, rows)
+}
