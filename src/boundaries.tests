@@ -344,3 +344,37 @@ test "a slope that eases smoothly has no top of the ice part of the way down" (s
     }
   }
 }
+
+// A sensor that's close under the true top may still draw it down to itself.
+test "one sensor in the ice that's up to 1 °C off never takes the top far down" (seed: u64) {
+  var rng = random.new(seed)
+  for spacing in spacings {
+    for noise in List<Celsius>.filled_by(10, at => Celsius.units(at % 2 * 500)) {
+      snow_mm = rng.below(4) * 100
+      var floe = draw_floe(edit rng, spacing, snow_mm, noise)
+      sensor = (floe.ice_top.units + rng.below(900)).ceil_div(spacing.units)
+      error = Celsius.units(rng.between(-10_000, 10_000))
+      floe.profile[sensor] = Reading.of(floe.profile[sensor].value().map(real => real + error))
+      readings.mark_spikes(edit floe.profile)
+      top = locate(floe.profile, floe.chain).ice_top else continue
+      expect top - floe.ice_top <= max(0.1, Meters(spacing) * 4)
+    }
+  }
+}
+
+// Bare ice's line runs on up from 0.5 m, except that the sensor at 0.48 m is `odd` °C off it, and
+// those above that are `above` °C off it, from the lowest up. The air reads the same as the last.
+fn top_under(odd: Celsius, above: [Celsius]) -> Meters? {
+  values = List<Celsius>.filled_by(100, at => {
+    sensor = max(at, 24 - above.size)
+    off: Celsius = if sensor > 24 { 0 } else if sensor == 24 { odd } else { above[23 - sensor] }
+    -1.8 - Celsius.units(3000 * max(85 - sensor, 0)) + off
+  })
+
+  locate_values(values, 0.02).ice_top
+}
+
+// Refusing every top under a short line of snow would pass the test before.
+test "snow that's two spacings deep still has a top" {
+  expect top_under(each(-0.9, -1.5, -3.0), [each(-1.5, -2.0, -4.0)]) == 0.5
+}
