@@ -82,6 +82,9 @@
 - A sensor above the top of the ice is in the ice if it's within 0.3 °C of the ice's line, and every
   good sensor between it and those at the boundary is within 0.6 °C. On bare ice, it also has to be
   more than 0.3 °C from the air's mean. That empties the top of the ice, and leaves the surface.
+- The top of the ice is emptied if its bend is only one sensor's. That's when the first sensor of the
+  snow's line is all that sets it apart: the rest of that line, and the two good sensors above it, are
+  within 0.6 °C of the ice's line. If there's only one good sensor above it, that one will do.
 - The top of the ice is also emptied if either of the first two sensors on the ice's line reads
   seawater, and it's 0.6 m or more below the last sensor before the slope. That bend is the bottom.
 - Two depths agree if they're within 6 cm, plus 2 cm for each day between them. A depth is a jump if

@@ -67,6 +67,7 @@ fn locate_among(samples: [Sample], chain: Chain) -> Boundaries {
   spec confirmed = confirm_all(fit, samples, chain)
   spec is_surface_wrong = wrong_side.is_surface_contradicted(fit, sensors, step)
   spec is_top_wrong = wrong_side.is_top_contradicted(fit, sensors, step)
+    or wrong_side.is_top_from_one_sensor(fit, sensors)
     or (is_surface_wrong and confirmed.ice_top == confirmed.surface)
 
   // A depth is emptied if a sensor contradicts it, and no other is emptied with it.
@@ -92,6 +93,7 @@ fn locate_among(samples: [Sample], chain: Chain) -> Boundaries {
   }
 
   if wrong_side.has_ice_above_top(proposal, points, spacing) { found.ice_top = none }
+  if wrong_side.is_top_from_one_sensor(proposal, points) { found.ice_top = none }
   found
 }
 

@@ -378,3 +378,11 @@ fn top_under(odd: Celsius, above: [Celsius]) -> Meters? {
 test "snow that's two spacings deep still has a top" {
   expect top_under(each(-0.9, -1.5, -3.0), [each(-1.5, -2.0, -4.0)]) == 0.5
 }
+
+test "a bend is one sensor's if the two above it are within 0.6 °C of the ice's line" {
+  near: Celsius = each(-0.59, 0.59)
+  far: Celsius = each(-0.61, 0.61)
+  expect top_under(-3, [near, each(-0.59, 0.59), -3]) is none
+  expect top_under(-3, [near, far, -3]) == 0.5
+  expect top_under(-3, [far, near, -3]) == 0.5
+}

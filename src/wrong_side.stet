@@ -19,6 +19,9 @@ const telling_margin = 0.15
 // `layer_noise`. So a sensor there isn't at the surface, however well the snow's line matches it.
 const surface_width = 0.04
 
+// How many sensors above a cold one have to be on the ice's line to show that it's in the ice too.
+const ice_witnesses = 2
+
 // Snow that's too thin for a line of its own leaves a step, so the line beneath it meets the air's
 // too high up.
 pub fn has_air_below_surface(proposal: Proposal, points: [Point], spacing: F64) -> Bool {
@@ -103,6 +106,19 @@ fn on_ice_line_above(top: Bend, points: [Point], spacing: F64) -> List<Point> {
   }
 
   found
+}
+
+// One sensor that reads too cold, though not cold enough to be a spike, begins a short line that's
+// as steep as snow. But snow doesn't come back to the ice's line further up.
+pub fn is_top_from_one_sensor(proposal: Proposal, points: [Point]) -> Bool {
+  top = proposal.ice_top else return false
+  above = points.filter(point => point.depth < top.upper.top)
+  beneath = points.filter(point => top.upper.top < point.depth <= top.upper.bottom)
+  not proposal.is_bare
+    and not above.is_empty()
+    and (above.last_items(ice_witnesses) + beneath).all(
+      point => off_line(point, top.lower) <= ice_scatter
+    )
 }
 
 // On a fine chain the boundary narrows, so that it never holds two sensors.
