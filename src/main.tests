@@ -988,3 +988,14 @@ test "one sensor that reads 0.7 °C too cold isn't the top of the ice" with scen
   rows = List<Text>.filled(3, "0.300,,1.800,,,,,,unclear")
   expect_days("--sensors 120 --per-line 8 --spacing 0.02", "01", january, rows)
 }
+
+// Under 0.5 m of snow, the lost line held both sides of the ice.
+const only_snow_and_sea: List<Text> = ["-21.9,-21.9,-21.9,-20.4,-17.4,-14.4,-11.4,-8.4", "", sea]
+
+test "a lost line doesn't turn snow into none, and a given top fills in" with scenarios {
+  (tops, cells) = each(
+    ("", "0.250,,,,,9..16,,,unclear incomplete"),
+    ("--ice-top 0.75", "0.250,0.750,,0.500,,9..16,,,unclear given_top incomplete"),
+  )
+  expect_given(tops, in_january([only_snow_and_sea]), [cells])
+}
