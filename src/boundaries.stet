@@ -46,6 +46,9 @@ pub fn locate(profile: [Reading], chain: Chain) -> Boundaries {
     surface < bottom
   }
 
+  // A row only says that there's no snow if it shows the ice all the way down.
+  claim if result.snow() == 0 { result.ice() is not none }
+
   // This carries the claims of `locate_among` over to every good sensor.
   claim result == locate_among(readings.good_samples(profile), chain)
 
