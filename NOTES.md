@@ -21,6 +21,7 @@
 11. With a given top too, a profile that's too uniform gives no thickness, and no thickness is negative.
 12. A value that was cut off never becomes a reading.
 13. `--keep-short` changes nothing on a log with no short line.
+14. No profile's own top is printed at its surface unless its own bottom is printed too.
 
 ## Other rules
 **Lines**

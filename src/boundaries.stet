@@ -72,10 +72,12 @@ fn locate_among(samples: [Sample], chain: Chain) -> Boundaries {
   spec is_top_wrong = wrong_side.is_top_contradicted(fit, sensors, step)
     or wrong_side.is_top_from_one_sensor(fit, sensors)
     or (is_surface_wrong and confirmed.ice_top == confirmed.surface)
+  spec is_top_unseen = confirmed.ice_top == confirmed.surface and confirmed.ice_bottom is none
 
-  // A depth is emptied if a sensor contradicts it, and no other is emptied with it.
+  // A depth is emptied if a sensor contradicts it, and so is a top that wasn't really seen. No
+  // other is emptied with it.
   claim result.surface == if is_surface_wrong { none } else { confirmed.surface }
-  claim result.ice_top == if is_top_wrong { none } else { confirmed.ice_top }
+  claim result.ice_top == if is_top_wrong or is_top_unseen { none } else { confirmed.ice_top }
   claim result.ice_bottom == confirmed.ice_bottom
 
   // No depth is moved from the bend that was checked.
@@ -97,6 +99,9 @@ fn locate_among(samples: [Sample], chain: Chain) -> Boundaries {
 
   if wrong_side.has_ice_above_top(proposal, points, spacing) { found.ice_top = none }
   if wrong_side.is_top_from_one_sensor(proposal, points) { found.ice_top = none }
+
+  // Bare ice is known by one slope from the air to the sea. If its end wasn't seen, it may be snow.
+  if found.ice_top == found.surface and found.ice_bottom is none { found.ice_top = none }
   found
 }
 
