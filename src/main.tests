@@ -999,3 +999,26 @@ test "a lost line doesn't turn snow into none, and a given top fills in" with sc
   )
   expect_given(tops, in_january([only_snow_and_sea]), [cells])
 }
+
+test "a cut line that held the top doesn't move it" with scenarios {
+  parts: List<Text> = [
+    "1,-26.9,-26.9,-26.9,-24.2,-18",
+    "2,-10.6,-9.9,-9.1,-8.4,-7.7,-6.9,-6.2,-5.5;",
+    "3,-4.7,-4,-3.3,-2.5,-1.8,-1.8,-1.8,-1.8;",
+  ]
+  cells = "0.200,,1.999,,,5..8,,,unclear incomplete"
+  expect_damaged_row("--keep-short", parts, cells, listed("kept", [2]))
+}
+
+test "a top is empty within two spacings of a gap of 0.2 m, and no further" with scenarios {
+  january: List<List<Text>> = [
+    ["-25.8,-25.8,-25.8,-25.8,-18.8,-11.8,-10.8,", ",,-6.8,-5.8,-4.8,-3.8,-2.8,-1.8", sea],
+    ["-28.2,-28.2,-28.2,-28.2,-20.5,-12.8,-11.7,-10.6", ",,,-6.2,-5.1,-4,-2.9,-1.8", sea],
+    ["-30.6,-30.6,-30.6,-30.6,-22.2,-13.8,-12.6,", ",-9,-7.8,-6.6,-5.4,-4.2,-3,-1.8", sea],
+  ]
+  expect_days(example_chain, "01", january, [
+    "0.300,,1.500,,,8..10,,,unclear incomplete",
+    "0.300,0.500,1.500,0.200,1.000,9..11,,,incomplete",
+    "0.300,0.500,1.500,0.200,1.000,8..9,,,incomplete",
+  ])
+}
