@@ -49,6 +49,9 @@ pub fn locate(profile: [Reading], chain: Chain) -> Boundaries {
   // A row only says that there's no snow if it shows the ice all the way down.
   claim if result.snow() == 0 { result.ice() is not none }
 
+  // Whatever the fit makes of the sensors around a gap, the top isn't put in it or beside it.
+  claim if result.ice_top is some(depth) { is_clear_of_gaps(profile, chain, depth) }
+
   // This carries the claims of `locate_among` over to every good sensor.
   claim result == locate_among(readings.good_samples(profile), chain)
 
@@ -239,4 +242,18 @@ spec fn is_evident(profile: [Reading], chain: Chain, depth: Meters) -> Bool {
           and offset_mm(chain, j, depth).abs() <= near
       }
     }
+}
+
+// No sensor that's within two spacings of this depth is in a run of 0.2 m with no good reading.
+spec fn is_clear_of_gaps(profile: [Reading], chain: Chain, depth: Meters) -> Bool {
+  every first in 0..profile.size {
+    every last in first..profile.size {
+      if chain.spacing.units * last - chain.spacing.units * first >= 200
+          and every sensor in first..=last { profile[sensor] is not :good(_) } {
+        every sensor in first..=last {
+          offset_mm(chain, sensor, depth).abs() > 2 * chain.spacing.units
+        }
+      }
+    }
+  }
 }

@@ -386,3 +386,28 @@ test "a bend is one sensor's if the two above it are within 0.6 °C of the ice's
   expect top_under(-3, [near, far, -3]) == 0.5
   expect top_under(-3, [far, near, -3]) == 0.5
 }
+
+// The claim would also hold if every top were emptied.
+test "whatever made a gap, it empties just a top that's within two spacings, and nothing else" {
+  failed = each(Reading.missing, Reading.stuck(-40), Reading.spike(0), Reading.out_of_range(85))
+  first = each(27, 28, 29)
+  count = each(10, 11, 12)
+  var profile = column(10)
+  for sensor in first..first + count { profile[sensor] = failed }
+  ice_top: Meters? = if first <= 27 and count >= 11 { none } else { truth.ice_top }
+  expect locate(profile, hundred) == Boundaries { ..truth, ice_top }
+}
+
+test "so does a gap above the top, or one at either end of the chain" {
+  (first, end, is_beside) = each(
+    (13, 24, true),
+    (12, 23, false),
+    (0, 24, true),
+    (0, 23, false),
+    (27, 100, true),
+    (28, 100, false),
+  )
+  var profile = column(10)
+  for sensor in first..end { profile[sensor] = :missing }
+  expect locate(profile, hundred).ice_top == if is_beside { none } else { truth.ice_top }
+}
