@@ -22,6 +22,9 @@
 12. A value that was cut off never becomes a reading.
 13. `--keep-short` changes nothing on a log with no short line.
 14. No profile's own top is printed at its surface unless its own bottom is printed too.
+15. No profile's own top is printed within two spacings of any sensor in a gap, exactly two included. A
+    gap is a run of neighboring sensors with no good reading, for whatever reason, whose first and
+    last are 0.2 m or more apart.
 
 ## Other rules
 **Lines**

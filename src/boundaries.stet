@@ -16,6 +16,12 @@ const contrast_reach: Meters = 0.3
 // It also needs a good sensor this close on each side, so that it's never placed in a missing line.
 const support_reach: Meters = 0.1
 
+// Neighboring sensors with no good reading are a gap if the first and the last are this far apart.
+const least_gap: Meters = 0.2
+
+// The top of the ice has to be more than this many spacings from every sensor in a gap.
+const gap_clearance = 2
+
 // The top of the ice needs good readings that span this much. A summer profile spans about 2 °C.
 const least_span: Celsius = 2.5
 
@@ -75,7 +81,8 @@ fn locate_among(samples: [Sample], chain: Chain) -> Boundaries {
   spec is_top_wrong = wrong_side.is_top_contradicted(fit, sensors, step)
     or wrong_side.is_top_from_one_sensor(fit, sensors)
     or (is_surface_wrong and confirmed.ice_top == confirmed.surface)
-  spec is_top_unseen = confirmed.ice_top == confirmed.surface and confirmed.ice_bottom is none
+  spec is_top_unseen = (confirmed.ice_top == confirmed.surface and confirmed.ice_bottom is none)
+    or (confirmed.ice_top is some(top) and is_beside_a_gap(top, samples, chain))
 
   // A depth is emptied if a sensor contradicts it, and so is a top that wasn't really seen. No
   // other is emptied with it.
@@ -105,7 +112,34 @@ fn locate_among(samples: [Sample], chain: Chain) -> Boundaries {
 
   // Bare ice is known by one slope from the air to the sea. If its end wasn't seen, it may be snow.
   if found.ice_top == found.surface and found.ice_bottom is none { found.ice_top = none }
+
+  // If the top is in a gap, the lines on either side can still meet at its edge.
+  if found.ice_top is some(top) and is_beside_a_gap(top, samples, chain) { found.ice_top = none }
   found
+}
+
+fn is_beside_a_gap(depth: Meters, samples: [Sample], chain: Chain) -> Bool {
+  claim result or has_no_gap_beside(depth, samples, chain, chain.sensors)
+
+  var first = 0
+  for sample in samples {
+    // The run that begins at `first` follows a good sensor, and those above it have been tried.
+    invariant first == 0 or any above in samples { above.sensor == first - 1 }
+    invariant has_no_gap_beside(depth, samples, chain, first)
+
+    if is_gap_beside(depth, first, sample.sensor - 1, chain) { return true }
+    first = sample.sensor + 1
+  }
+
+  is_gap_beside(depth, first, chain.sensors - 1, chain)
+}
+
+// The sensors from `first` to `last` have no good reading. There may be none of them.
+fn is_gap_beside(depth: Meters, first: Int, last: Int, chain: Chain) -> Bool {
+  spacing = chain.spacing.units
+  (top, bottom) = (spacing * first, spacing * last)
+  bottom - top >= least_gap.units
+    and top - gap_clearance * spacing <= depth.units <= bottom + gap_clearance * spacing
 }
 
 fn spacing_of(chain: Chain) -> F64 { F64(chain.spacing.units) / 1000.0 }
@@ -196,6 +230,18 @@ spec fn is_between(
 spec fn are_good_in(samples: [Sample], profile: [Reading]) -> Bool {
   every sample in samples {
     sample.sensor < profile.size and profile[sample.sensor] == :good(sample.temperature)
+  }
+}
+
+// This looks at every run of sensors above the sensor `end`.
+spec fn has_no_gap_beside(depth: Meters, samples: [Sample], chain: Chain, end: Int) -> Bool {
+  spacing = chain.spacing.units
+  every first in 0..end {
+    every last in first..end {
+      (any sample in samples { first <= sample.sensor <= last })
+        or spacing * last - spacing * first < 200
+        or not (spacing * first - 2 * spacing <= depth.units <= spacing * last + 2 * spacing)
+    }
   }
 }
 
