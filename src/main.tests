@@ -1022,3 +1022,24 @@ test "a top is empty within two spacings of a gap of 0.2 m, and no further" with
     "0.300,0.500,1.500,0.200,1.000,8..9,,,incomplete",
   ])
 }
+
+test "one bad profile doesn't make the sea stuck" with scenarios {
+  coldest: List<Text> = [
+    "-30.6,-30.6,-30.6,-30.6,-22.2,-13.8,-12.6,-11.4",
+    "-10.2,-9,-7.8,-6.6,-5.4,-4.2,-3,-1.8",
+    sea,
+  ]
+  var january = List.filled_by(10, day => [snowy, snowy_and_colder, coldest][day % 3])
+  var rows = List<Text>.filled(10, "0.300,0.500,1.500,0.200,1.000,,,,ok")
+  if each("two sensors", "a spike beside a lost line") == "two sensors" {
+    january[4][2] = "-1.8,-1.8,-1.8,-1.8,-1.8,-1.8,-3.3,-3.3"
+  } else {
+    january[4][1] = ",,,,,,,"
+    january[4][2] = "-1.8,-3.3,-1.8,-1.8,-1.8,-1.8,-1.8,-1.8"
+
+    // With so little around it, the spike's neighbor is the one that's rejected, in that row alone.
+    rows[4] = "0.300,0.500,,0.200,,9..16,,17,unclear incomplete bad_sensors"
+  }
+
+  expect_days(example_chain, "01", january, rows)
+}
