@@ -51,24 +51,28 @@ spec fn keeps_values(history: [List<Reading>], profiles: [Profile]) -> Bool {
   history.size == profiles.size and every at, row in history { is_reading_of(row, profiles[at]) }
 }
 
-// While the sensor held this value, one beneath it read at least 1 °C colder. That one is within
+// The sensor has this value, and one beneath it reads at least 1 °C colder. That one is within
 // 0.2 m, or is the first that's past it.
-spec fn has_colder_beneath(profiles: [Profile], chain: Chain, sensor: Int, held: Celsius) -> Bool {
-  any profile in profiles {
-    profile.temperatures.get(sensor) == some(some(held))
-      and any lower, value in profile.temperatures {
-        0 <= (lower - sensor - 1) * chain.spacing.units < 200
-          and value is some(cold)
-          and cold + 1 <= held
-      }
-  }
+spec fn has_colder_beneath(profile: Profile, chain: Chain, sensor: Int, held: Celsius) -> Bool {
+  profile.temperatures.get(sensor) == some(some(held))
+    and any lower, value in profile.temperatures {
+      0 <= (lower - sensor - 1) * chain.spacing.units < 200
+        and value is some(cold)
+        and cold + 1 <= held
+    }
 }
 
 spec fn spares_the_sea(history: [List<Reading>], profiles: [Profile], chain: Chain) -> Bool {
   every row in history {
     every sensor, reading in row {
       if reading is :stuck(held) and -2.5 <= held <= -1 {
-        has_colder_beneath(profiles, chain, sensor, held)
+        any one in 0..profiles.size {
+          any other in 0..profiles.size {
+            one != other
+              and has_colder_beneath(profiles[one], chain, sensor, held)
+              and has_colder_beneath(profiles[other], chain, sensor, held)
+          }
+        }
       }
     }
   }
@@ -79,7 +83,7 @@ spec fn spares_the_sea(history: [List<Reading>], profiles: [Profile], chain: Cha
 pub fn screen(profiles: [Profile], chain: Chain, min_repeats: Repeats) -> List<List<Reading>> {
   claim keeps_values(result, profiles)
 
-  // A sensor that reads seawater is only called stuck if there's ice beneath it.
+  // A sensor that reads seawater is only called stuck if two profiles show ice beneath it.
   claim spares_the_sea(result, profiles, chain)
 
   var history = profiles.map(profile => profile.temperatures.map(value => Reading.of(value)))

@@ -478,3 +478,29 @@ test "the search only goes past a sensor that's lost for six profiles in a row" 
   expect with_status(history[0], "stuck")
     == if lost == [2, 3, 4, 5, 6, 7] { [6, 7, 8, 9, 10, 11, 12] } else { [] }
 }
+
+type AnyDay = Int where 0 <= it < 10
+type Error = Celsius where -5 <= it <= 5
+
+// The last sensor flickers, which is colder than the rest of the sea but far from ice.
+test "whatever one profile reads, no sensor is stuck at the sea's temperature" (
+  bad_day: AnyDay,
+  errors: [Error?; 20],
+) {
+  history = screened((day, sensor, real) => {
+    if day == bad_day { return errors[sensor].map(error => real + error) }
+    real - Celsius.units(if sensor == 19 { day % 2 * 625 } else { 0 })
+  })
+
+  expect history.all(row => not row.has(:stuck(-1.8)))
+}
+
+// Never calling seawater stuck would pass that test.
+test "a second profile that's 1 °C colder beneath is enough" {
+  (second, stuck) = each((Celsius.units(-28_000), true), (Celsius.units(-27_900), false))
+  history = screened((day, sensor, real) => {
+    if sensor >= 18 and day == 2 { -3.3 } else if sensor >= 18 and day == 7 { second } else { real }
+  })
+
+  expect history.all(row => with_status(row, "stuck") == if stuck { [16, 17] } else { [] })
+}
