@@ -25,6 +25,7 @@
 15. No profile's own top is printed within two spacings of any sensor in a gap, exactly two included. A
     gap is a run of neighboring sensors with no good reading, for whatever reason, whose first and
     last are 0.2 m or more apart.
+16. A sensor that reads seawater is never called stuck on one profile's colder readings alone.
 
 ## Other rules
 **Lines**
@@ -56,6 +57,8 @@
 - From -2.5 to 0.5 °C, where freezing or melting can hold a sensor still, the only change that
   counts is the nearest beneath it, and only of colder ice. So one that sticks at the sea's temperature is found only if
   it's frozen in.
+- A sensor that reads seawater also needs a good reading within 0.2 m beneath it that's 1 °C colder, in
+  two of the profiles in which it held that value. The two needn't come from the same sensor.
 - A sensor in the sea is stuck if it holds a value that's 1 °C from the seawater above it. That
   takes three sensors of seawater, and one above them that's 1 °C different, or they could be air.
   For a value that's 5 °C off, one sensor of seawater will do, with one above it that's 1 °C colder.

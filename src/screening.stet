@@ -62,6 +62,30 @@ spec fn has_colder_beneath(profile: Profile, chain: Chain, sensor: Int, held: Ce
     }
 }
 
+spec fn is_rising(profiles: [Size]) -> Bool {
+  every j in 0..profiles.size {
+    every i in 0..j { profiles[i] < profiles[j] }
+  }
+}
+
+spec fn is_over_ice(hold: Hold, history: [List<Reading>], chain: Chain, at: Int) -> Bool {
+  0 <= at < history.size and any lower, reading in history[at] {
+    0 <= (lower - hold.sensor - 1) * chain.spacing.units < 200
+      and reading is :good(cold)
+      and cold + 1 <= hold.temperature
+  }
+}
+
+spec fn is_twice_over_ice(hold: Hold, history: [List<Reading>], chain: Chain) -> Bool {
+  any one in hold.profiles {
+    any other in hold.profiles {
+      one != other
+        and is_over_ice(hold, history, chain, one)
+        and is_over_ice(hold, history, chain, other)
+    }
+  }
+}
+
 spec fn spares_the_sea(history: [List<Reading>], profiles: [Profile], chain: Chain) -> Bool {
   every row in history {
     every sensor, reading in row {
@@ -210,6 +234,8 @@ fn holds(history: [List<Reading>], sensor: Size) -> List<Hold> {
     }
   }
 
+  claim every hold in result { is_rising(hold.profiles) }
+
   var found = List<Hold>()
   for at, row in history {
     (:good(temperature) | :spike(temperature) | :stuck(temperature)) = row[sensor] else continue
@@ -224,15 +250,8 @@ fn holds(history: [List<Reading>], sensor: Size) -> List<Hold> {
 }
 
 fn is_stuck(hold: Hold, history: [List<Reading>], chain: Chain, min_repeats: Repeats) -> Bool {
-  claim if result and -2.5 <= hold.temperature <= -1 {
-    any at in hold.profiles {
-      at < history.size and any lower, reading in history[at] {
-        0 <= (lower - hold.sensor - 1) * chain.spacing.units < 200
-          and reading is :good(cold)
-          and cold + 1 <= hold.temperature
-      }
-    }
-  }
+  proved require is_rising(hold.profiles)
+  claim if result and -2.5 <= hold.temperature <= -1 { is_twice_over_ice(hold, history, chain) }
 
   if is_wrong_for_the_sea(hold, history) { return true }
 
@@ -246,6 +265,7 @@ fn is_stuck(hold: Hold, history: [List<Reading>], chain: Chain, min_repeats: Rep
     return below is some(spread)
       and has_moved(below, telling_move)
       and spread.low + telling_step <= hold.temperature
+      and (not is_seawater or has_ice_beneath_twice(hold, history, reach))
   }
 
   if has_moved(below, telling_move) { return true }
@@ -253,6 +273,16 @@ fn is_stuck(hold: Hold, history: [List<Reading>], chain: Chain, min_repeats: Rep
   above = widest_move(hold, history, -1, hold.sensor, min_repeats)
   above >= snow_move
     or (above >= telling_move and not is_on_steady_ice(hold, below, history, chain))
+}
+
+// The sea holds a sensor still for months, so one bad profile mustn't condemn it for all that time.
+fn has_ice_beneath_twice(hold: Hold, history: [List<Reading>], reach: Size) -> Bool {
+  over_ice = hold.profiles.filter(at => {
+    history[at][hold.sensor + 1..].first_items(reach)
+      .any(reading => reading is :good(ice) and telling_step + ice <= hold.temperature)
+  })
+
+  over_ice.size >= 2
 }
 
 fn may_be_freezing_or_melting(temperature: Celsius) -> Bool {
