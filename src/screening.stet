@@ -355,14 +355,6 @@ fn has_moved(side: Spread?, least: Celsius) -> Bool {
 // Finds the nearest sensor beneath that changed at all during the hold, which looks past the rest
 // of a block that stuck together.
 fn nearest_change_below(hold: Hold, history: [List<Reading>], reach: Int) -> Spread? {
-  claim if result is some(spread) {
-    any distance in 1..=reach {
-      any at in hold.profiles {
-        history.get(at)?.get(hold.sensor + distance) is some(:good(low)) and low == spread.low
-      }
-    }
-  }
-
   for distance in 1..=reach {
     values = hold.profiles.filter_map(at => history[at][hold.sensor + distance].if_good())
     if spread_of(values) is some(spread) and spread.low < spread.high { return spread }
