@@ -9,7 +9,7 @@ from multiprocessing import Pool
 from pathlib import Path
 
 sys.path.insert(0, str(Path(__file__).parent.parent / "test"))
-from simulate import ICE_TOP, buoy, cut_lines
+from simulate import ICE_TOP, buoy, chill_one_sensor, cut_lines, freeze_lower_chain
 
 CHAINS = [(200, 20, 0.02), (100, 20, 0.04), (40, 8, 0.1)]
 SNOW_DEPTHS = [0, 0.03, 0.12, 0.3, 0.45]
@@ -39,7 +39,7 @@ def errors_in(rows, truth, label):
 
 
 def measure_year(seed, start):
-    """Runs a year as it is, with the true top, and with a tenth of its T lines cut."""
+    """Runs a year as it is, with the true top, with a tenth of its T lines cut, and with failures."""
     (sensors, per_line, spacing), snow, ice = start
     lines, truth, _ = buoy(seed, 330, sensors, per_line, spacing, snow=snow, ice=ice)
     chain = f"--sensors {sensors} --per-line {per_line} --spacing {spacing}".split()
@@ -48,6 +48,9 @@ def measure_year(seed, start):
     cut = cut_lines(lines, seed, share=0.1)
     skipped, _ = run(cut, chain, exit_code=1)
     kept, _ = run(cut, chain + ["--keep-short"], exit_code=1)
+    chilled, _ = run(chill_one_sensor(lines, truth, seed, per_line, spacing), chain)
+    frozen_lines, stopped = freeze_lower_chain(lines, truth, seed, sensors, per_line, spacing)
+    frozen, _ = run(frozen_lines, chain)
 
     counts = Counter({f"years with a warning of {word}": int(word in warnings)
                       for word in ["thaw", "differs"]})
@@ -55,10 +58,14 @@ def measure_year(seed, start):
                        ("with cut lines skipped", skipped), ("with cut lines kept", kept)]:
         counts.update(f"rows that have {cell}, {name}"
                       for row in rows for cell in ["ice_bottom_m", "ice_m", "snow_m"] if row[cell])
+    stale = sum(row["time"] > stopped and row["ice_bottom_m"] != "" for row in frozen)
+    counts["rows that have a bottom after the lower chain froze"] = stale
+    counts["years with such a row"] = int(stale > 0)
     given = [row for row in helped if "given_top" in row["marks"].split()]
     return counts, (errors_in(plain, truth, "own top") + errors_in(given, truth, "given top")
                     + errors_in(skipped, truth, "cut lines skipped")
-                    + errors_in(kept, truth, "cut lines kept"))
+                    + errors_in(kept, truth, "cut lines kept")
+                    + errors_in(chilled, truth, "one cold sensor"))
 
 
 if __name__ == "__main__":

@@ -121,3 +121,10 @@ def freeze_lower_chain(lines, truth, seed, sensors, per_line, spacing):
         return held.setdefault(sensor, value) if time >= stops_at.get(sensor, "never") else value
 
     return rewrite(lines, per_line, report), times[-1]
+
+
+def chill_one_sensor(lines, truth, seed, per_line, spacing):
+    """Has one sensor read 0.75 °C too cold all year. It's in the ice by midwinter."""
+    rng = random.Random(seed + 4000)
+    cold = round(rng.uniform(ICE_TOP, truth["2027-01-15T00:00:00Z"][2]) / spacing)
+    return rewrite(lines, per_line, lambda _, sensor, value: value - 0.75 * (sensor == cold))
