@@ -53,10 +53,10 @@
   or 30 °C/m if that's more. The search upward ends at a trusted sensor that isn't in the sea.
 - A sensor that's stuck, or has no good reading for any other reason, says nothing of those profiles.
   If there are `--stuck-after` of them in a row, the search goes on past it for just those, upward or
-  downward, even if it changed at other times. So it doesn't matter which sensor of a block stopped first.
+  downward, even if it changed at other times. So it doesn't matter which of a block stopped first.
 - From -2.5 to 0.5 °C, where freezing or melting can hold a sensor still, the only change that
-  counts is the nearest beneath it, and only of colder ice. So one that sticks at the sea's temperature is found only if
-  it's frozen in.
+  counts is the nearest beneath it, and only of colder ice. So one that sticks at the sea's temperature
+  is found only if it's frozen in.
 - A sensor that reads seawater also needs a good reading within 0.2 m beneath it that's 1 °C colder, in
   two of the profiles in which it held that value. The two needn't come from the same sensor.
 - A sensor in the sea is stuck if it holds a value that's 1 °C from the seawater above it. That

@@ -77,6 +77,12 @@ unknown in summer and autumn. The surface is left empty if a sensor clearly belo
 air, and the top of the ice if one clearly above it is already in the ice. NOTES.md has the finer
 rules.
 
+**A profile's own top of the ice is also left empty,** with the thicknesses that need it, if:
+- Its bend is only one sensor's, and the readings above that sensor carry on along the ice's line.
+- It's at the surface, and the bottom is unknown.
+- It's within two spacings of any sensor in a *gap*. That's a run of neighboring sensors with no good
+  reading, for whatever reason, whose first and last are 0.2 m or more apart.
+
 **Snow that holds fewer than two sensors** may be unknown, taken for bare ice, or placed only to the
 nearest sensor on each side. If it's taken for bare ice, the ice can be two spacings too thick.
 
@@ -86,21 +92,43 @@ for the top of the ice. One profile can't settle that, and thin ice is printed a
 young ice matters. A row also gets the mark if its cold readings were lost.
 
 **A row without `mild` can still be about 0.4 m off,** or 0.6 m with a given top, or 0.9 m if lines
-were cut. These are the thicknesses with no jump mark on either side, in 180 simulated years with no
-`--ice-top` and no cut lines, as `slow/accuracy.py tmp/icebuoy` measures them:
+were cut, and further after [other failures](#failures-that-the-figures-leave-out). These are the
+thicknesses with no jump mark on either side, in 180 simulated years with no `--ice-top` and no cut
+lines, as `slow/accuracy.py tmp/icebuoy` measures them:
 
 | | How many | 95% were within | 0.3 m or more off | The worst |
 |-|-:|-:|-:|-:|
-| Ice, without `mild` | 91,003 | 0.04 m | 15 | 0.43 m |
-| Ice, with `mild` | 4,092 | 0.10 m | 105 | 1.79 m |
-| Snow, without `mild` | 90,052 | 0.05 m | 21 | 0.40 m |
-| Snow, with `mild` | 5,381 | 0.13 m | 117 | 1.37 m |
+| Ice, without `mild` | 90,845 | 0.04 m | 15 | 0.43 m |
+| Ice, with `mild` | 4,074 | 0.10 m | 105 | 1.79 m |
+| Snow, without `mild` | 89,676 | 0.05 m | 21 | 0.40 m |
+| Snow, with `mild` | 5,368 | 0.13 m | 117 | 1.37 m |
 
-**Snow 0.6 m deep or more, on ice that's almost as warm as the sea,** leaves the top of the ice empty.
-One profile can't tell that bend from the bottom of the ice.
+**Snow 0.6 m deep or more, on ice that's almost as warm as the sea,** leaves the top of the ice empty,
+or passes for bare ice. One profile can't tell that bend from the bottom of the ice.
 
 **A profile that's too uniform gives no thickness.** Its good readings have to span 2.5 °C, and one
 has to be colder than -2.5 °C.
+
+## Failures that the figures leave out
+
+In the simulated years, one line in 50 is lost, and one sensor in 12 sticks at its last value, each on
+its own day. One reading in 1,000 is 3 °C off or out of range. The tables in this file **leave out every
+other failure:** a block or a chain that freezes or fails to one value, a sensor that drifts or is always
+off, a smaller spike, a clock that's reset, and flooded ice. Two of those were measured in the same years:
+
+- **A lower chain that freezes in winter,** in any order, left a bottom in 103 later rows, in 6 of the
+  180 years. Its sensors that read -2.5 °C or warmer usually aren't found, and can bear out a bottom near
+  the old one.
+- **One sensor that always reads 0.75 °C too cold,** somewhere in the ice, left 63,413 ice thicknesses
+  with neither `mild` nor a jump mark, which is 30% fewer. Of those, 85 were 0.3 m or more off, and the
+  worst 1.34 m. Such a sensor isn't listed unless it makes a spike. It can still pass for the top where
+  the ice's slope curves, beside lost sensors, or within about four spacings of the true top.
+
+These were only seen in single profiles:
+- An error of 1 °C or more in the last sensor of the ice, or the first of the sea, can put the top just
+  above the bottom on a coarse chain. Its healthy neighbor may be the one that's rejected.
+- Missing sensors can still move a surface or a bottom, and a run that's too short for a gap can move a
+  top. On a chain with 0.2 m between its sensors, one missing sensor moved it by 0.29 m.
 
 ## A given top
 
@@ -127,17 +155,17 @@ given one starts.
 **Warnings** go to standard error, and don't change the exit code. One reports each `thaw`. Another
 says that a given top `differs`, if it replaced more tops than it agreed with, so it may be mistyped.
 
-In the same 180 years, 145,808 rows had a bottom. Giving the true top raised those with an ice thickness
-from 95,850 to 141,267, and those with a snow thickness from 96,707 to 124,139. Every year had its
+In the same 180 years, 145,784 rows had a bottom. Giving the true top raised those with an ice thickness
+from 95,678 to 141,233, and those with a snow thickness from 96,299 to 123,974. Every year had its
 `thaw`, and none a `differs`. These are the thicknesses in `given_top` rows, with no jump mark on either
 side:
 
 | | How many | 95% were within | 0.3 m or more off | The worst |
 |-|-:|-:|-:|-:|
-| Ice, without `mild` | 34,315 | 0.03 m | 4 | 0.60 m |
-| Ice, with `mild` | 13,492 | 0.05 m | 49 | 1.95 m |
-| Snow, without `mild` | 15,731 | 0.09 m | 0 | 0.296 m |
-| Snow, with `mild` | 13,823 | 0.07 m | 0 | 0.285 m |
+| Ice, without `mild` | 34,414 | 0.03 m | 4 | 0.60 m |
+| Ice, with `mild` | 13,505 | 0.05 m | 49 | 1.95 m |
+| Snow, without `mild` | 15,895 | 0.09 m | 0 | 0.296 m |
+| Snow, with `mild` | 13,831 | 0.07 m | 0 | 0.285 m |
 
 The simulated top never moves, so those errors are all the bottom's or the surface's. **A given top
 that's wrong or out of date adds its own error.** These are the limits:
@@ -168,13 +196,13 @@ These are still skipped:
 - Any other damaged line, such as a cut position.
 
 With a tenth of the `T` lines cut in the same 180 years, the option raised the rows with an ice thickness
-from 69,082 to 77,420, and those with a snow thickness from 78,089 to 84,740. These are the ice
+from 68,438 to 76,691, and those with a snow thickness from 76,211 to 83,067. These are the ice
 thicknesses with neither `mild` nor a jump mark on either side:
 
 | | How many | 95% were within | 0.3 m or more off | The worst |
 |-|-:|-:|-:|-:|
-| Cut lines skipped | 65,454 | 0.04 m | 13 | 0.42 m |
-| Cut lines kept | 73,473 | 0.04 m | 16 | 0.93 m |
+| Cut lines skipped | 64,881 | 0.04 m | 15 | 0.42 m |
+| Cut lines kept | 72,795 | 0.04 m | 18 | 0.93 m |
 
 In that worst row, 28 sensors in autumn ice were missing, and a bend above them passed for the bottom.
 These are the other limits:
@@ -190,6 +218,13 @@ A sensor that repeats its value is called stuck if the others show that it shoul
 the value is out of place. NOTES.md has the rules. These are their limits:
 - `--stuck-after` is a count and not a time, since clocks get reset. If it spans much less than a day,
   healthy sensors in slowly changing ice can be called stuck.
+- A block is found whichever of its sensors stopped first, once a working sensor beside it moves. If it
+  runs down to the sea and still has the shape of steady ice, the one above has to move by 2 °C. If every
+  sensor above the sea freezes, none is found, and one flicker in the sea keeps the rows from `unchanged`.
+- A block that sticks at the sea's temperature inside the ice is found only in its last 0.2 m, and not at
+  all if it runs down to the sea.
+- One bad profile can't make a sensor in the sea stuck, but two can, for as long as it holds its value.
+  One is still enough for ice that doesn't change at all meanwhile.
 - A spike can't show that its neighbor is stuck. So a stuck block may be missed if it makes the only
   sensor that could give it away look like a spike.
 - Sensors that jump to about 0 °C and stay there are found if something good above them read -12 °C
@@ -230,10 +265,9 @@ the value is out of place. NOTES.md has the rules. These are their limits:
 - **With a given top too, no thickness is negative,** and a profile that's too uniform gives none.
 - **A row says `mild`** just when it has a top or a bottom of the ice, and none of its good readings is
   -12 °C or colder.
-- **A sensor that reads seawater is only called stuck if one beneath it read at least 1 °C colder,** in
-  some profile where it had that value. That one is within 0.2 m, rounded up to whole spacings. The
-  colder reading isn't proved to be right. A single wrong one can have a healthy sensor called stuck,
-  for as long as it holds its value.
+- **A sensor that reads seawater is never called stuck on one profile's colder readings alone.** There
+  have to be two profiles in which it had that value, and one beneath it read at least 1 °C colder. That
+  one is within 0.2 m, rounded up to whole spacings. The colder readings aren't proved to be right.
 
 **Checked on every profile's own depths, by a check that's proved.** What fails is left unknown:
 - If the good readings span less than 2.5 °C, or none is colder than -2.5 °C, both thicknesses are
@@ -241,14 +275,14 @@ the value is out of place. NOTES.md has the rules. These are their limits:
 - A boundary has a good sensor within 0.1 m on each side, and two within 0.3 m that differ by
   0.5 °C. Each distance stretches to two spacings, if that's more.
 - No thickness is negative, and the surface is above the bottom.
+- No top of the ice is within two spacings of a sensor in a gap, or at the surface with no bottom.
 - No surface has a good sensor below it that's plainly in the air, and no top of the ice has one above
   it that's plainly in the ice. Such a depth is emptied, and never moved. No other is emptied with it,
   except a top of the ice that's right at an emptied surface. NOTES.md says what "plainly" means. It's
   judged by the fitted lines and the air's mean, which are only tested.
 
 **A depth can pass these checks and still be wrong.** In particular, a lost or cut line can move a
-boundary instead of hiding it. [REVIEWS.md](REVIEWS.md) has rows in which that made the snow 0.36 m too
-thick, or 0.5 m too thin.
+boundary instead of hiding it. See [the failures above](#failures-that-the-figures-leave-out).
 
 The proofs begin with one line's bytes and end with the rows, before they're printed. They take
 Stet's own reading of a number or a time as right, and say nothing of a run that crashes.
@@ -261,7 +295,10 @@ Stet's own reading of a number or a time as right, and say nothing of a run that
 - Reading the values of `--ice-top`, its warnings, and who has a say in a jump mark. The rows' depths
   and the warnings are compared with a model, on simulated years with right and wrong tops.
 - That a sound line is accepted and isn't taken for a restart, and everything about positions.
-- Finding failed sensors, including those at 0 °C. The other marks, and the order of the marks.
+- Finding failed sensors, including those at 0 °C and blocks that stop in any order. The other marks, and
+  the order of the marks.
+- Refusing a top whose bend is only one sensor's, on drawn profiles with one sensor up to 1 °C off. That
+  a gap empties no top that's further from it.
 - Finding the boundaries at all and in the right place, and telling the bottom of the ice from its
   top. On drawn profiles of thin snow and bare ice, a sensor may be 1 cm on the wrong side of a
   boundary. It may be further only if it matches both layers, and then 2 cm, or 4 cm with noise, or
