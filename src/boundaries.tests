@@ -411,3 +411,13 @@ test "so does a gap above the top, or one at either end of the chain" {
   for sensor in first..end { profile[sensor] = :missing }
   expect locate(profile, hundred).ice_top == if is_beside { none } else { truth.ice_top }
 }
+
+test "one cold sensor at the bottom of the ice, or just under it, doesn't make that its top" {
+  lower_chains: List<List<Celsius>> = [
+    [-29.0016, -22.5474, -16.2247, -9.842, -3.4322, -2.622, -1.7861],
+    [-13.61, -11.6, -9.58, -7.57, -5.55, -4.88, -1.8, -1.8, -1.8, -1.8],
+  ]
+  lower_chain = each(lower_chains)
+  air = List.filled(4, lower_chain[0] - 2)
+  expect locate_values(air + lower_chain, 0.2).ice_top is none
+}

@@ -1043,3 +1043,14 @@ test "one bad profile doesn't make the sea stuck" with scenarios {
 
   expect_days(example_chain, "01", january, rows)
 }
+
+test "a spike just under the ice isn't its top, though its neighbor is blamed" with scenarios {
+  expect_row(
+    [
+      "-36.3,-36.3,-36.3,-36.3,-33.3,-30.3,-27.3,-24.3",
+      "-21.3,-18.3,-15.3,-12.3,-9.3,-6.3,-3.3,-1.8",
+      "-2.8,-1.8,-1.8,-1.8,-1.8,-1.8,-1.8,-1.8",
+    ],
+    "0.300,,,,,,,16,unclear bad_sensors",
+  )
+}
