@@ -346,14 +346,14 @@ test "a slope that eases smoothly has no top of the ice part of the way down" (s
 }
 
 // A sensor that's close under the true top may still draw it down to itself.
-test "one sensor in the ice that's up to 1 °C off never takes the top far down" (seed: u64) {
+test "one sensor under the snow that's up to 2 °C off never takes the top far down" (seed: u64) {
   var rng = random.new(seed)
   for spacing in spacings {
     for noise in List<Celsius>.filled_by(10, at => Celsius.units(at % 2 * 500)) {
       snow_mm = rng.below(4) * 100
       var floe = draw_floe(edit rng, spacing, snow_mm, noise)
-      sensor = (floe.ice_top.units + rng.below(900)).ceil_div(spacing.units)
-      error = Celsius.units(rng.between(-10_000, 10_000))
+      sensor = rng.between(floe.ice_top.units.ceil_div(spacing.units), floe.chain.sensors - 1)
+      error = Celsius.units(rng.between(-20_000, 20_000))
       floe.profile[sensor] = Reading.of(floe.profile[sensor].value().map(real => real + error))
       readings.mark_spikes(edit floe.profile)
       top = locate(floe.profile, floe.chain).ice_top else continue
