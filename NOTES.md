@@ -94,6 +94,8 @@
   within 0.6 °C of the ice's line. If there's only one good sensor above it, that one will do.
 - The top of the ice is also emptied if either of the first two sensors on the ice's line reads
   seawater, and it's 0.6 m or more below the last sensor before the slope. That bend is the bottom.
+  If the first is also within 0.3 °C of the snow's line, the bend could be only the second's. Then there
+  has to be a third good sensor, which doesn't read seawater either.
 - Two depths agree if they're within 6 cm, plus 2 cm for each day between them. A depth is a jump if
   at least three others disagree, and they outnumber the rest by more than two to one. An emptied
   or replaced depth has no say, and nor has a given top, or a depth that's more than 120 rows away.

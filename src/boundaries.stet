@@ -89,6 +89,7 @@ fn locate_among(samples: [Sample], chain: Chain) -> Boundaries {
   claim result.surface == if is_surface_wrong { none } else { confirmed.surface }
   claim result.ice_top == if is_top_wrong or is_top_unseen { none } else { confirmed.ice_top }
   claim result.ice_bottom == confirmed.ice_bottom
+  claim if result.ice_top is some(top) { has_no_gap_beside(top, samples, chain, chain.sensors) }
 
   // No depth is moved from the bend that was checked.
   claim is_unmoved(result.surface, fit.surface)

@@ -35,6 +35,9 @@ const least_rise = 0.95
 // The air's sensors agree to within this many °C of their mean.
 pub const air_scatter = 0.6
 
+// A sensor reads a layer's temperature if it's within this many °C of it.
+pub const layer_noise = 0.3
+
 // Without a bend for the top of the ice, a thinner layer than this might be snow on warm ice.
 const deepest_snow = 0.6
 
@@ -175,7 +178,12 @@ fn air_above(surface: Bend, points: [Point]) -> List<Point> {
 // slope above it runs down to the sea, and if that's too thick to be snow, it's the ice's.
 fn is_at_the_sea(top: Bend, lines: [Segment], points: [Point]) -> Bool {
   beneath = points.filter(point => point.depth >= top.lower.top)
-  if not beneath.first_items(2).any(point => is_seawater(point.temperature)) { return false }
+
+  // If the first is still on the slope above, a cold second one could be all of the bend.
+  off_slope = (beneath[0].temperature - top.upper.temperature_at(beneath[0].depth)).abs()
+  needed = if off_slope <= layer_noise { 3 } else { 2 }
+  in_ice = beneath.first_items(needed).count(point => not is_seawater(point.temperature))
+  if in_ice == needed { return false }
 
   // On a coarse chain, the slope may begin well above its first sensor.
   first_on_slope = top_of_slope(lines, top.depth)

@@ -1,11 +1,8 @@
 // Finds the sensors that are plainly on the wrong side of a proposed boundary.
 //
 // Depths are in meters, and temperatures in °C.
-import ./layers { Bend, Proposal, air_scatter, air_temperature }
+import ./layers { Bend, Proposal, air_scatter, air_temperature, layer_noise }
 import ./segments { Point, Segment }
-
-// A sensor reads a layer's temperature if it's within this many °C of it.
-const layer_noise = 0.3
 
 // A sensor that's more than this many °C off the ice's line shows that the ice has ended.
 const ice_scatter = 0.6
