@@ -98,9 +98,9 @@ lines, as `slow/accuracy.py tmp/icebuoy` measures them:
 
 | | How many | 95% were within | 0.3 m or more off | The worst |
 |-|-:|-:|-:|-:|
-| Ice, without `mild` | 90,845 | 0.04 m | 15 | 0.43 m |
+| Ice, without `mild` | 90,831 | 0.04 m | 15 | 0.43 m |
 | Ice, with `mild` | 4,074 | 0.10 m | 105 | 1.79 m |
-| Snow, without `mild` | 89,676 | 0.05 m | 21 | 0.40 m |
+| Snow, without `mild` | 89,661 | 0.05 m | 21 | 0.40 m |
 | Snow, with `mild` | 5,368 | 0.13 m | 117 | 1.37 m |
 
 **Snow 0.6 m deep or more, on ice that's almost as warm as the sea,** leaves the top of the ice empty,
@@ -119,14 +119,14 @@ off, a smaller spike, a clock that's reset, and flooded ice. Two of those were m
 - **A lower chain that freezes in winter,** in any order, left a bottom in 103 later rows, in 6 of the
   180 years. Its sensors that read -2.5 °C or warmer usually aren't found, and can bear out a bottom near
   the old one.
-- **One sensor that always reads 0.75 °C too cold,** somewhere in the ice, left 63,413 ice thicknesses
+- **One sensor that always reads 0.75 °C too cold,** somewhere in the ice, left 63,411 ice thicknesses
   with neither `mild` nor a jump mark, which is 30% fewer. Of those, 85 were 0.3 m or more off, and the
   worst 1.34 m. Such a sensor isn't listed unless it makes a spike. It can still pass for the top where
   the ice's slope curves, beside lost sensors, or within about four spacings of the true top.
 
 These were only seen in single profiles:
-- An error of 1 °C or more in the last sensor of the ice, or the first of the sea, can put the top just
-  above the bottom on a coarse chain. Its healthy neighbor may be the one that's rejected.
+- A spike just under the ice, or beside a lost line, may be kept, and its healthy neighbor rejected
+  instead. That can cost the row its ice thickness.
 - Missing sensors can still move a surface or a bottom, and a run that's too short for a gap can move a
   top. On a chain with 0.2 m between its sensors, one missing sensor moved it by 0.29 m.
 
@@ -156,15 +156,15 @@ given one starts.
 says that a given top `differs`, if it replaced more tops than it agreed with, so it may be mistyped.
 
 In the same 180 years, 145,784 rows had a bottom. Giving the true top raised those with an ice thickness
-from 95,678 to 141,233, and those with a snow thickness from 96,299 to 123,974. Every year had its
+from 95,664 to 141,233, and those with a snow thickness from 96,284 to 123,974. Every year had its
 `thaw`, and none a `differs`. These are the thicknesses in `given_top` rows, with no jump mark on either
 side:
 
 | | How many | 95% were within | 0.3 m or more off | The worst |
 |-|-:|-:|-:|-:|
-| Ice, without `mild` | 34,414 | 0.03 m | 4 | 0.60 m |
+| Ice, without `mild` | 34,428 | 0.03 m | 4 | 0.60 m |
 | Ice, with `mild` | 13,505 | 0.05 m | 49 | 1.95 m |
-| Snow, without `mild` | 15,895 | 0.09 m | 0 | 0.296 m |
+| Snow, without `mild` | 15,910 | 0.09 m | 0 | 0.296 m |
 | Snow, with `mild` | 13,831 | 0.07 m | 0 | 0.285 m |
 
 The simulated top never moves, so those errors are all the bottom's or the surface's. **A given top
@@ -196,13 +196,13 @@ These are still skipped:
 - Any other damaged line, such as a cut position.
 
 With a tenth of the `T` lines cut in the same 180 years, the option raised the rows with an ice thickness
-from 68,438 to 76,691, and those with a snow thickness from 76,211 to 83,067. These are the ice
+from 68,431 to 76,682, and those with a snow thickness from 76,202 to 83,053. These are the ice
 thicknesses with neither `mild` nor a jump mark on either side:
 
 | | How many | 95% were within | 0.3 m or more off | The worst |
 |-|-:|-:|-:|-:|
-| Cut lines skipped | 64,881 | 0.04 m | 15 | 0.42 m |
-| Cut lines kept | 72,795 | 0.04 m | 18 | 0.93 m |
+| Cut lines skipped | 64,874 | 0.04 m | 15 | 0.42 m |
+| Cut lines kept | 72,786 | 0.04 m | 18 | 0.93 m |
 
 In that worst row, 28 sensors in autumn ice were missing, and a bend above them passed for the bottom.
 These are the other limits:
@@ -297,7 +297,7 @@ Stet's own reading of a number or a time as right, and say nothing of a run that
 - That a sound line is accepted and isn't taken for a restart, and everything about positions.
 - Finding failed sensors, including those at 0 °C and blocks that stop in any order. The other marks, and
   the order of the marks.
-- Refusing a top whose bend is only one sensor's, on drawn profiles with one sensor up to 1 °C off. That
+- Refusing a top whose bend is only one sensor's, on drawn profiles with one sensor up to 2 °C off. That
   a gap empties no top that's further from it.
 - Finding the boundaries at all and in the right place, and telling the bottom of the ice from its
   top. On drawn profiles of thin snow and bare ice, a sensor may be 1 cm on the wrong side of a
