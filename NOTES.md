@@ -1,48 +1,40 @@
 # Notes
 
 ## Rules that must always hold
-1. A missing or damaged line never shifts a reading to the wrong depth.
+1. A missing or damaged line never shifts a reading to the wrong depth, and a value that was cut off
+   never becomes a reading.
 2. Parts from either side of a restart record are never joined, even if it's a whole one that ends a
    comment, and nor are parts of different readings.
 3. No line that could be read is lost: it's in one profile, and each profile gets one row.
-4. When temperatures are too uniform to show a boundary, the thickness is left unknown. It's never
-   carried over from an earlier profile.
-5. A sensor that's known to have failed never places a boundary, and a sensor isn't called stuck just because the sea
-   keeps it at one temperature.
-6. The snow lies above the ice, and no thickness is negative.
-7. No printed surface has a sensor that's plainly in the air below it, and no top of the ice that's
-   a profile's own has one that's plainly in the ice above it. Such a depth is left empty, and never
-   moved. A depth that no sensor contradicts isn't emptied with it. A given top isn't checked.
-8. A row with a top or bottom of the ice, and no good reading as cold as -12 °C, always says `mild`.
-9. A top that's given by `--ice-top` is never used before its start, or from the thaw that ends it
-   onward.
-10. A row says `given_top` just when a given top supplied its top. Every other printed depth is the
+4. `--keep-short` changes nothing on a log with no short line.
+5. A sensor that's known to have failed never places a boundary.
+6. A sensor that reads seawater is never called stuck just because the sea keeps it at one temperature,
+   or on one profile's colder readings alone.
+7. With or without a given top, the snow lies above the ice, and no thickness is negative. When
+   temperatures are too uniform to show a boundary, the thickness is left unknown, and is never carried
+   over from an earlier profile.
+8. No printed surface has a sensor that's plainly in the air below it, and no profile's own top of the
+   ice has one that's plainly in the ice above it. Such a depth is left empty, and never moved. A depth
+   that no sensor contradicts isn't emptied with it.
+9. No profile's own top is printed at its surface unless its own bottom is printed too. Nor is it printed
+   within two spacings of any sensor in a gap, exactly two included. README.md defines a gap.
+10. A row with a top or bottom of the ice, and no good reading as cold as -12 °C, always says `mild`.
+11. A top that's given by `--ice-top` is never used before its start, or from the thaw that ends it
+    onward. A row says `given_top` just when one supplied its top, and every other printed depth is the
     one that the row has without the option.
-11. With a given top too, a profile that's too uniform gives no thickness, and no thickness is negative.
-12. A value that was cut off never becomes a reading.
-13. `--keep-short` changes nothing on a log with no short line.
-14. No profile's own top is printed at its surface unless its own bottom is printed too.
-15. No profile's own top is printed within two spacings of any sensor in a gap, exactly two included. A
-    gap is a run of neighboring sensors with no good reading, for whatever reason, whose first and
-    last are 0.2 m or more apart.
-16. A sensor that reads seawater is never called stuck on one profile's colder readings alone.
 
 ## Other rules
+These are the rules that neither SPEC.md nor README.md gives.
+
 **Lines**
-- A line with the wrong number of values, or with one that can't be read, is skipped whole, unless it's
-  short and `--keep-short` is given.
-- A value is whole if a comma follows it. A damaged `T` line is short if its time and part number are
-  sound, and it has at least one whole value, but fewer than its part should have. Its whole values are
-  kept if they can all be read, and it says nothing of its part's other sensors.
-- A short line isn't kept if it has too few values and its own `;`, which is one with no `R` before it.
-  Keeping it could break rule 1, and the owner has settled that it's skipped, even with `--keep-short`.
-  One with the right number of values is kept even if its last can't be read.
+- A line with the wrong number of values, or with one that can't be read, is skipped whole, unless
+  `--keep-short` keeps it.
+- A `;` that has an `R` before it closes a restart record, and not the short line that it landed on.
+- With `--keep-short`, a line that has the right number of values is kept even if its last can't be read.
 - A restart that ends in a whole `T` or `P` record is damaged, and so is a comment with a CR inside.
-- A damaged line counts as a restart if it has an `R` in it, or doesn't begin with `T,` or `P,`.
-  So does one that's kept, and its values then belong before the restart.
 - A reading's parts may come in any order, but not mixed with another reading's. A part that's
   repeated exactly is ignored, and one that contradicts its profile starts a new one.
-- Rows are in the log's order. Each gets the nearer in time of the positions before and after it.
+- A row gets the nearer in time of the positions before and after it in the log.
 
 **Sensors**
 - A sensor that repeats its value is stuck if the nearest sensor that changed, above or below it,
@@ -53,7 +45,7 @@
   or 30 °C/m if that's more. The search upward ends at a trusted sensor that isn't in the sea.
 - A sensor that's stuck, or has no good reading for any other reason, says nothing of those profiles.
   If there are `--stuck-after` of them in a row, the search goes on past it for just those, upward or
-  downward, even if it changed at other times. So it doesn't matter which of a block stopped first.
+  downward, even if it changed at other times.
 - From -2.5 to 0.5 °C, where freezing or melting can hold a sensor still, the only change that
   counts is the nearest beneath it, and only of colder ice. So one that sticks at the sea's temperature
   is found only if it's frozen in.
@@ -76,8 +68,8 @@
 - Snow has to slope by 8 °C/m and ice by 2 °C/m, and the steep side of a bend has to span about 1 °C.
 - The top of the ice has to be a corner, and not a curve: the slope changes threefold between the last
   0.1 m of the snow's line and the first 0.1 m of the ice's, or two sensors of each on a coarse chain.
-- The top of the ice is only found while heat flows upward. The good readings have to span 2.5 °C,
-  and one has to be colder than -2.5 °C. Otherwise both thicknesses are unknown.
+- The top of the ice is only found while heat flows upward. A profile that's too uniform has none, but
+  may still have a surface and a bottom.
 - If no top of the ice is seen, a sloping layer under 0.6 m thick gives no bottom either, since it
   could be snow on warm ice. So bare ice that's thinner than that is unknown.
 - A sensor is at a boundary, and contradicts nothing, if it's within 1 cm of it, or half a spacing if
@@ -98,16 +90,11 @@
   has to be a third good sensor, which doesn't read seawater either.
 - Two depths agree if they're within 6 cm, plus 2 cm for each day between them. A depth is a jump if
   at least three others disagree, and they outnumber the rest by more than two to one. An emptied
-  or replaced depth has no say, and nor has a given top, or a depth that's more than 120 rows away.
+  or replaced depth has no say, and nor has one that's more than 120 rows away.
 
 **Given tops**
 - The depth is read as `--spacing` is, so `0.5000` and `5e-1` are 0.5. The profile number is digits
   alone, and may be of any size.
-- While a given top is in force, a profile keeps its own depths if it's too uniform, or if its own top
-  is within 0.06 m of the given one. Otherwise it gets the given top, and loses a surface that's below
-  that, or a bottom that's at or above it. So a given top right at the surface makes `bare_ice`.
-- The ice at a given top is read by the first good sensor at or below it, however far down that is. It
-  has frozen once that's colder than -2.5 °C. After that, it thaws when that's warmer than -1 °C and
-  no good reading is -12 °C or colder. Each given top has to freeze for itself, from its own start.
-- A thaw gets a warning. So does a given top that replaced more tops than it agreed with. Warnings
-  come before the rows, in the order of the given tops, and name one as in `--ice-top 0.500@1`.
+- Each given top has to freeze for itself, from its own start, before it can thaw. The good sensor that
+  shows this may be any distance below it.
+- Warnings come before the rows, in the order of the given tops.

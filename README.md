@@ -59,7 +59,7 @@ from 1 at the top, as in `3 17..24`. A rejected sensor gave a spike, or a value 
 |-|-|
 | `uniform` | A thickness is unknown, and the good readings span less than 4 °C. |
 | `unclear` | A thickness is unknown for another reason, such as a missing line, a blurred bend or a sensor on the wrong side of one. |
-| `bare_ice` | The slope shows no snow, so the surface is taken as the top of the ice. Or else a given top is right at the surface. |
+| `bare_ice` | Both thicknesses are known, and the snow's is 0. The slope shows no snow, or a given top is right at the surface. Either way, it takes a known bottom. |
 | `mild` | The row has a top or a bottom of the ice, but no good reading is -12 °C or colder. Those depths, and the thicknesses, may be far off. |
 | `given_top` | The top of the ice is from `--ice-top`, and not from this profile. |
 | `top_differs` | That replaced a top of the profile's own, which was more than 0.06 m from it. |
