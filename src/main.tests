@@ -149,13 +149,56 @@ test "the README's example of a given top" with scenarios {
   })
 }
 
-// Gives the example's chain one profile, and checks its row from `surface_m` on.
-fn expect_row(parts: [Text], cells: Str) {
-  var input = "P,{noon},85,10;\n"
-  for index, values in parts { input.add("T,{noon},{index + 1},{values};\n") }
-  stdout = report.summary_header + "1,{noon},85,10,{noon},{cells}\n"
+// One reading in a log: its time, and each of its `T` lines from the part number on.
+data Logged { time: Text, lines: List<Text> }
+
+// Each part is the values of one whole line. An empty one is a line that was lost.
+fn at_time(time: Str, parts: [Text]) -> Logged {
+  var lines = List<Text>()
+  for index, values in parts {
+    if not values.is_empty() { lines.push("{index + 1},{values};") }
+  }
+
+  Logged { time, lines }
+}
+
+fn on_day(date: Str, parts: [Text]) -> Logged { at_time("{date}T00:00:00Z", parts) }
+
+// One reading a day, from the 1st of a month in 2027.
+fn daily(profiles: [List<Text>], month: Str = "01") -> List<Logged> {
+  List.filled_by(profiles.size, at => on_day("2027-{month}-{(at + 1).zero_pad(2)}", profiles[at]))
+}
+
+// Each reading comes after a position with its own time.
+fn log_of(days: [Logged]) -> Text {
+  var log = ""
+  for day in days {
+    log.add("P,{day.time},85,10;\n")
+    for line in day.lines { log.add("T,{day.time},{line}\n") }
+  }
+
+  log
+}
+
+// Checks all that the command prints for these readings. Each row is given from `surface_m` on.
+fn expect_rows(
+  days: [Logged],
+  rows: [Text],
+  chain_options: Str = example_chain,
+  options: Str = "",
+  exit_code: u8 = 0,
+  stderr: Str = "",
+) {
+  require rows.size == days.size
+
+  var stdout: Text = report.summary_header
+  for at, day in days {
+    stdout.add("{at + 1},{day.time},85,10,{day.time},{rows[at]}\n")
+  }
+
   with_tool(() => {
-    expect run_command(example_chain, input: input) == CommandResult { stdout }
+    expect run_command("{chain_options} {options}", input: log_of(days))
+      == CommandResult { exit_code, stdout, stderr }
   })
 }
 
@@ -169,68 +212,37 @@ fn ice_under_air(air: Str) -> List<Text> {
 }
 
 test "air over thin snow isn't counted as ice" with scenarios {
-  expect_row(ice_under_air("-29"), ",,2.000,,,,,,unclear")
-  expect_row(
-    [
-      "-17.8,-17.8,-17.8,-17.8,-15.8,-14.8,-13.8,-12.8",
-      "-11.8,-10.8,-9.8,-8.8,-7.8,-6.8,-5.8,-4.8",
-      "-3.8,-2.8,-1.8,-1.8,-1.8,-1.8,-1.8,-1.8",
-    ],
-    ",,1.800,,,,,,unclear",
-  )
+  expect_rows(daily([ice_under_air("-29")]), [",,2.000,,,,,,unclear"])
+  parts: List<Text> = [
+    "-17.8,-17.8,-17.8,-17.8,-15.8,-14.8,-13.8,-12.8",
+    "-11.8,-10.8,-9.8,-8.8,-7.8,-6.8,-5.8,-4.8",
+    "-3.8,-2.8,-1.8,-1.8,-1.8,-1.8,-1.8,-1.8",
+  ]
+  expect_rows(daily([parts]), [",,1.800,,,,,,unclear"])
 }
 
 test "a boundary at a sensor, or between the right two, is printed" with scenarios {
-  expect_row(ice_under_air("-27.4"), "0.400,0.400,2.000,0.000,1.600,,,,bare_ice")
-  expect_row(ice_under_air("-26.6"), "0.450,0.450,2.000,0.000,1.550,,,,bare_ice")
-  expect_row(
-    [
-      "-36.8,-36.8,-36.8,-36.8,-29.8,-22.8,-15.8,-14.8",
-      "-13.8,-12.8,-11.8,-10.8,-9.8,-8.8,-7.8,-6.8",
-      "-5.8,-4.8,-3.8,-2.8,-1.8,-1.8,-1.8,-1.8",
-    ],
-    "0.300,0.600,2.000,0.300,1.400,,,,ok",
-  )
+  expect_rows(daily([ice_under_air("-27.4")]), ["0.400,0.400,2.000,0.000,1.600,,,,bare_ice"])
+  expect_rows(daily([ice_under_air("-26.6")]), ["0.450,0.450,2.000,0.000,1.550,,,,bare_ice"])
+  parts: List<Text> = [
+    "-36.8,-36.8,-36.8,-36.8,-29.8,-22.8,-15.8,-14.8",
+    "-13.8,-12.8,-11.8,-10.8,-9.8,-8.8,-7.8,-6.8",
+    "-5.8,-4.8,-3.8,-2.8,-1.8,-1.8,-1.8,-1.8",
+  ]
+  expect_rows(daily([parts]), ["0.300,0.600,2.000,0.300,1.400,,,,ok"])
 }
 
 test "ice under thin snow isn't counted as snow" with scenarios {
-  expect_row(
-    [
-      "-30,-30,-30,-30,-30,-25.8,-18.6,-17.4",
-      "-16.2,-15,-13.8,-12.6,-11.4,-10.2,-9,-7.8",
-      "-6.6,-5.4,-4.2,-3,-1.8,-1.8,-1.8,-1.8",
-    ],
-    "0.400,,2.000,,,,,,unclear",
-  )
+  parts: List<Text> = [
+    "-30,-30,-30,-30,-30,-25.8,-18.6,-17.4",
+    "-16.2,-15,-13.8,-12.6,-11.4,-10.2,-9,-7.8",
+    "-6.6,-5.4,-4.2,-3,-1.8,-1.8,-1.8,-1.8",
+  ]
+  expect_rows(daily([parts]), ["0.400,,2.000,,,,,,unclear"])
 }
 
 test "bare ice that's colder than the air isn't counted as air" with scenarios {
-  expect_row(ice_under_air("-24.6"), "0.575,,2.000,,,,,,unclear")
-}
-
-// Makes a log with a position and a profile for each day of a month in 2027, from the 1st.
-fn daily_log(month: Str, profiles: [List<Text>]) -> Text {
-  var log = ""
-  for day, parts in profiles {
-    stamp = "2027-{month}-{(day + 1).zero_pad(2)}T00:00:00Z"
-    log.add("P,{stamp},85,10;\n")
-    for index, values in parts { log.add("T,{stamp},{index + 1},{values};\n") }
-  }
-
-  log
-}
-
-// Checks the row of each of those days, from `surface_m` on.
-fn expect_days(options: Str, month: Str, profiles: [List<Text>], rows: [Text]) {
-  var stdout: Text = report.summary_header
-  for day, cells in rows {
-    stamp = "2027-{month}-{(day + 1).zero_pad(2)}T00:00:00Z"
-    stdout.add("{day + 1},{stamp},85,10,{stamp},{cells}\n")
-  }
-
-  with_tool(() => {
-    expect run_command(options, input: daily_log(month, profiles)) == CommandResult { stdout }
-  })
+  expect_rows(daily([ice_under_air("-24.6")]), ["0.575,,2.000,,,,,,unclear"])
 }
 
 test "1.08 m of autumn ice, which passes for 0.633 m, is marked as mild" with scenarios {
@@ -241,11 +253,10 @@ test "1.08 m of autumn ice, which passes for 0.633 m, is marked as mild" with sc
     "-1.8125,-1.75,-1.8125,-1.75,-1.875,-1.8125,-1.8125,-1.75",
     "-1.75,-1.8125,-1.8125,-1.8125,-1.75,-1.8125,-1.75,-1.8125",
   ]
-  expect_days(
-    "--sensors 40 --per-line 8 --spacing 0.1",
-    "10",
-    [october],
+  expect_rows(
+    daily([october], month: "10"),
     ["0.677,0.807,1.440,0.130,0.633,,,,mild"],
+    chain_options: "--sensors 40 --per-line 8 --spacing 0.1",
   )
 }
 
@@ -272,7 +283,7 @@ test "a row is mild if it has either side of the ice, and nothing good at -12 °
       "-1.2,-1.3,-1.4,-1.5,-1.6,-1.7,-1.8,-1.8",
     ],
   ]
-  expect_days(example_chain, "05", may, [
+  expect_rows(daily(may, month: "05"), [
     "0.400,0.600,1.900,0.200,1.300,,,,ok",
     "0.400,0.600,1.900,0.200,1.300,,,,mild",
     "0.400,0.600,1.900,0.200,1.300,24,,2,mild incomplete bad_sensors",
@@ -283,14 +294,12 @@ test "a row is mild if it has either side of the ice, and nothing good at -12 °
 }
 
 test "mild comes after bare_ice" with scenarios {
-  expect_row(
-    [
-      "-10.8,-10.8,-10.8,-10.8,-10.8,-9.9,-9,-8.1",
-      "-7.2,-6.3,-5.4,-4.5,-3.6,-2.7,-1.8,-1.8",
-      "-1.8,-1.8,-1.8,-1.8,-1.8,-1.8,-1.8,-1.8",
-    ],
-    "0.400,0.400,1.400,0.000,1.000,,,,bare_ice mild",
-  )
+  parts: List<Text> = [
+    "-10.8,-10.8,-10.8,-10.8,-10.8,-9.9,-9,-8.1",
+    "-7.2,-6.3,-5.4,-4.5,-3.6,-2.7,-1.8,-1.8",
+    "-1.8,-1.8,-1.8,-1.8,-1.8,-1.8,-1.8,-1.8",
+  ]
+  expect_rows(daily([parts]), ["0.400,0.400,1.400,0.000,1.000,,,,bare_ice mild"])
 }
 
 // The first two lines of a winter profile, by the temperature of the air.
@@ -320,7 +329,7 @@ test "a lower chain that fails to 0 °C in winter is stuck from that day on" wit
     + failed.map(upper => upper + ["0,0,0,0,0,0,0,0"])
   rows: List<Text> = ["0.300,0.600,1.800,0.300,1.200,,,,ok"]
     + failed.map(_ => "0.300,0.600,,0.300,,,17..24,,unclear bad_sensors")
-  expect_days(example_chain, "01", january, rows)
+  expect_rows(daily(january), rows)
 }
 
 test "sensors in the sea that fail to about 0 °C don't cost the thickness" with scenarios {
@@ -332,7 +341,7 @@ test "sensors in the sea that fail to about 0 °C don't cost the thickness" with
   ]
   rows: List<Text> = ["0.300,0.600,1.800,0.300,1.200,,,,ok"]
     + january[1..].map(_ => "0.300,0.600,1.800,0.300,1.200,,21..24,,bad_sensors")
-  expect_days("{example_chain} --stuck-after 3", "01", january, rows)
+  expect_rows(daily(january), rows, options: "--stuck-after 3")
 }
 
 test "a pond that formed in mild weather isn't stuck when the cold comes" with scenarios {
@@ -346,9 +355,11 @@ test "a pond that formed in mild weather isn't stuck when the cold comes" with s
     "-0.3,-0.5,-0.6,-0.8,-0.9,-1.1,-1.2,-1.4",
     "-1.5,-1.7,-1.8,-1.8,-1.8,-1.8,-1.8,-1.8",
   ]
-  expect_days("{example_chain} --stuck-after 3", "09", tops.map(top => [top] + beneath), [
-    ",,,,,,,,uniform", ",,,,,,,,uniform", ",,,,,,,,unclear", ",,,,,,,,unclear",
-  ])
+  expect_rows(
+    daily(tops.map(top => [top] + beneath), month: "09"),
+    [",,,,,,,,uniform", ",,,,,,,,uniform", ",,,,,,,,unclear", ",,,,,,,,unclear"],
+    options: "--stuck-after 3",
+  )
 }
 
 const four = "--sensors 4 --per-line 2 --spacing 0.1"
@@ -450,33 +461,8 @@ test "whatever happens to the lines, each value is printed once, at its own dept
   })
 }
 
-// A profile on the example's chain: its day, and its lines. An empty line was lost.
-type Dated = (Text, List<Text>)
-
-// Checks each profile's row from `surface_m` on, and the warnings.
-fn expect_given(tops: Str, profiles: [Dated], rows: [Text], stderr: Str = "") {
-  var input = "", stdout: Text = report.summary_header
-  for at, (day, parts) in profiles {
-    stamp = "{day}T00:00:00Z"
-    input.add("P,{stamp},85,10;\n")
-    for index, values in parts {
-      if not values.is_empty() { input.add("T,{stamp},{index + 1},{values};\n") }
-    }
-
-    stdout.add("{at + 1},{stamp},85,10,{stamp},{rows[at]}\n")
-  }
-
-  with_tool(() => {
-    expect run_command("{example_chain} {tops}", input: input) == CommandResult { stdout, stderr }
-  })
-}
-
 fn slip(top: Str, replaced: Int, seen: Int) -> Text {
   "icebuoy: --ice-top {top} differs from {replaced} of the {seen} tops that were seen, so check it\n"
-}
-
-fn in_january(profiles: [List<Text>]) -> List<Dated> {
-  List.filled_by(profiles.size, at => ("2027-01-0{at + 1}", profiles[at]))
 }
 
 const sea = "-1.8,-1.8,-1.8,-1.8,-1.8,-1.8,-1.8,-1.8"
@@ -508,25 +494,29 @@ test "a given top fills in for thin snow and for a lost line" with scenarios {
     [snowy_and_colder[0], "", sea],
     ["", snowy[1], sea],
   ]
-  expect_given("--ice-top 0.5", in_january(profiles), [
-    "0.300,0.500,1.500,0.200,1.000,,,,ok",
-    ",0.500,1.500,,1.000,,,,unclear given_top",
-    "0.300,0.500,,0.200,,9..16,,,unclear incomplete",
-    ",0.500,1.500,,1.000,1..8,,,unclear mild given_top incomplete",
-  ])
+  expect_rows(
+    daily(profiles),
+    [
+      "0.300,0.500,1.500,0.200,1.000,,,,ok",
+      ",0.500,1.500,,1.000,,,,unclear given_top",
+      "0.300,0.500,,0.200,,9..16,,,unclear incomplete",
+      ",0.500,1.500,,1.000,1..8,,,unclear mild given_top incomplete",
+    ],
+    options: "--ice-top 0.5",
+  )
 }
 
 test "each given top ends the one before, and replaces a top over 0.06 m away" with scenarios {
   tops = "--ice-top 0.56 --ice-top 0.561@2 --ice-top 0.44@3"
-  expect_given(
-    tops,
-    in_january([snowy, snowy_and_colder, snowy]),
+  expect_rows(
+    daily([snowy, snowy_and_colder, snowy]),
     [
       "0.300,0.500,1.500,0.200,1.000,,,,ok",
       "0.300,0.561,1.500,0.261,0.939,,,,given_top top_differs",
       "0.300,0.500,1.500,0.200,1.000,,,,ok",
     ],
-    slip("0.561@2", 1, 1),
+    options: tops,
+    stderr: slip("0.561@2", 1, 1),
   )
 }
 
@@ -548,17 +538,20 @@ test "a given top takes thin snow out of what passed for bare ice" with scenario
       "-7.17,-5.44,-3.71,-1.97,-1.8,-1.8,-1.8,-1.8",
     ],
   ]
-  expect_given("--ice-top 0.41", in_january(profiles), [
-    "0.313,0.410,1.910,0.097,1.500,,,,given_top top_differs",
-    "0.410,0.410,1.910,0.000,1.500,,,,bare_ice",
-    "0.410,0.410,1.910,0.000,1.500,,,,bare_ice",
-  ])
+  expect_rows(
+    daily(profiles),
+    [
+      "0.313,0.410,1.910,0.097,1.500,,,,given_top top_differs",
+      "0.410,0.410,1.910,0.000,1.500,,,,bare_ice",
+      "0.410,0.410,1.910,0.000,1.500,,,,bare_ice",
+    ],
+    options: "--ice-top 0.41",
+  )
 }
 
 test "a given top waits for its start, and empties a depth that crosses it" with scenarios {
-  profiles = in_january([snowy, snowy_and_colder, snowy, snowy_and_colder, snowy])
-  expect_given(
-    "--ice-top 0.2@2 --ice-top 1.5@5",
+  profiles = daily([snowy, snowy_and_colder, snowy, snowy_and_colder, snowy])
+  expect_rows(
     profiles,
     [
       "0.300,0.500,1.500,0.200,1.000,,,,ok",
@@ -567,12 +560,13 @@ test "a given top waits for its start, and empties a depth that crosses it" with
       ",0.200,1.500,,1.300,,,,unclear given_top top_differs",
       "0.300,1.500,,1.200,,,,,unclear given_top top_differs",
     ],
-    slip("0.200@2", 3, 3) + slip("1.500@5", 1, 1),
+    options: "--ice-top 0.2@2 --ice-top 1.5@5",
+    stderr: slip("0.200@2", 3, 3) + slip("1.500@5", 1, 1),
   )
 }
 
 test "a top that starts past the end of the log changes nothing" with scenarios {
-  expect_given("--ice-top 0.5@2", in_january([thin_snow]), [",,1.500,,,,,,unclear"])
+  expect_rows(daily([thin_snow]), [",,1.500,,,,,,unclear"], options: "--ice-top 0.5@2")
 }
 
 const thin_snow_in_mild_air: List<Text> = [
@@ -582,72 +576,62 @@ const thin_snow_in_mild_air: List<Text> = [
 ]
 
 test "a warm drill hole isn't a thaw, and uniform profiles still give no thickness" with scenarios {
-  autumn: List<Dated> = [
-    (
-      "2026-09-01",
-      ["0,0,0,0,0,-0.2,-0.36,-0.52", "-0.68,-0.84,-1,-1.16,-1.32,-1.48,-1.64,-1.8", sea],
-    ),
-    (
-      "2026-09-10",
-      [
-        "-2.4,-2.4,-2.4,-2.4,-2.4,-1.2,-1.26,-1.32",
-        "-1.38,-1.44,-1.5,-1.56,-1.62,-1.68,-1.74,-1.8",
-        sea,
-      ],
-    ),
-    ("2026-10-10", thin_snow_in_mild_air),
-    (
-      "2026-10-20",
-      [
-        "-2.4,-2.4,-2.4,-2.4,-2.4,-2.2,-2.16,-2.12",
-        "-2.08,-2.04,-2,-1.96,-1.92,-1.88,-1.84,-1.8",
-        sea,
-      ],
-    ),
-    ("2026-12-01", thin_snow),
+  autumn: List<Logged> = [
+    on_day("2026-09-01", [
+      "0,0,0,0,0,-0.2,-0.36,-0.52",
+      "-0.68,-0.84,-1,-1.16,-1.32,-1.48,-1.64,-1.8",
+      sea,
+    ]),
+    on_day("2026-09-10", [
+      "-2.4,-2.4,-2.4,-2.4,-2.4,-1.2,-1.26,-1.32",
+      "-1.38,-1.44,-1.5,-1.56,-1.62,-1.68,-1.74,-1.8",
+      sea,
+    ]),
+    on_day("2026-10-10", thin_snow_in_mild_air),
+    on_day("2026-10-20", [
+      "-2.4,-2.4,-2.4,-2.4,-2.4,-2.2,-2.16,-2.12",
+      "-2.08,-2.04,-2,-1.96,-1.92,-1.88,-1.84,-1.8",
+      sea,
+    ]),
+    on_day("2026-12-01", thin_snow),
   ]
-  expect_given("--ice-top 0.5", autumn, [
-    ",,,,,,,,uniform",
-    ",,,,,,,,uniform",
-    ",0.500,1.500,,1.000,,,,unclear mild given_top",
-    ",,,,,,,,uniform",
-    ",0.500,1.500,,1.000,,,,unclear given_top",
-  ])
+  expect_rows(
+    autumn,
+    [
+      ",,,,,,,,uniform",
+      ",,,,,,,,uniform",
+      ",0.500,1.500,,1.000,,,,unclear mild given_top",
+      ",,,,,,,,uniform",
+      ",0.500,1.500,,1.000,,,,unclear given_top",
+    ],
+    options: "--ice-top 0.5",
+  )
 }
 
 test "after a thaw, no top is given until the next one starts" with scenarios {
-  year: List<Dated> = [
-    ("2027-03-01", thin_snow),
-    (
-      "2027-06-01",
-      [
-        "-0.5,-0.5,-0.5,-0.5,-0.5,-1,-1.08,-1.16",
-        "-1.24,-1.32,-1.4,-1.48,-1.56,-1.64,-1.72,-1.8",
-        sea,
-      ],
-    ),
-    ("2027-06-10", thin_snow_in_mild_air),
-    (
-      "2027-07-01",
-      ["0,0,0,0,0,-0.9,-0.99,-1.08", "-1.17,-1.26,-1.35,-1.44,-1.53,-1.62,-1.71,-1.8", sea],
-    ),
-    (
-      "2027-11-01",
-      [
-        "-23.4,-23.4,-23.4,-23.4,-23.4,-23.4,-23.4,-23.4",
-        "-17.8,-16.2,-14.6,-13,-11.4,-9.8,-8.2,-6.6", "-5,-3.4,-1.8,-1.8,-1.8,-1.8,-1.8,-1.8",
-      ],
-    ),
-    (
-      "2027-12-01",
-      [
-        "-28.8,-28.8,-28.8,-28.8,-28.8,-28.8,-28.8,-28.8",
-        "-21.8,-19.8,-17.8,-15.8,-13.8,-11.8,-9.8,-7.8", "-5.8,-3.8,-1.8,-1.8,-1.8,-1.8,-1.8,-1.8",
-      ],
-    ),
+  year: List<Logged> = [
+    on_day("2027-03-01", thin_snow),
+    on_day("2027-06-01", [
+      "-0.5,-0.5,-0.5,-0.5,-0.5,-1,-1.08,-1.16",
+      "-1.24,-1.32,-1.4,-1.48,-1.56,-1.64,-1.72,-1.8",
+      sea,
+    ]),
+    on_day("2027-06-10", thin_snow_in_mild_air),
+    on_day("2027-07-01", [
+      "0,0,0,0,0,-0.9,-0.99,-1.08",
+      "-1.17,-1.26,-1.35,-1.44,-1.53,-1.62,-1.71,-1.8",
+      sea,
+    ]),
+    on_day("2027-11-01", [
+      "-23.4,-23.4,-23.4,-23.4,-23.4,-23.4,-23.4,-23.4",
+      "-17.8,-16.2,-14.6,-13,-11.4,-9.8,-8.2,-6.6", "-5,-3.4,-1.8,-1.8,-1.8,-1.8,-1.8,-1.8",
+    ]),
+    on_day("2027-12-01", [
+      "-28.8,-28.8,-28.8,-28.8,-28.8,-28.8,-28.8,-28.8",
+      "-21.8,-19.8,-17.8,-15.8,-13.8,-11.8,-9.8,-7.8", "-5.8,-3.8,-1.8,-1.8,-1.8,-1.8,-1.8,-1.8",
+    ]),
   ]
-  expect_given(
-    "--ice-top 0.5 --ice-top 0.8@6",
+  expect_rows(
     year,
     [
       ",0.500,1.500,,1.000,,,,unclear given_top",
@@ -657,33 +641,36 @@ test "after a thaw, no top is given until the next one starts" with scenarios {
       ",,1.800,,,,,,unclear",
       ",0.800,1.800,,1.000,,,,unclear given_top",
     ],
-    "icebuoy: --ice-top 0.500@1 ended with a thaw in profile 4\n",
+    options: "--ice-top 0.5 --ice-top 0.8@6",
+    stderr: "icebuoy: --ice-top 0.500@1 ended with a thaw in profile 4\n",
   )
 }
 
 test "neither a spike nor sensors that fail to 0 °C in a hard frost are a thaw" with scenarios {
-  winter: List<Dated> = [
-    ("2027-01-01", thin_snow),
-    ("2027-02-01", ["-9.8,-9.8,-9.8,-9.8,-9.8,0,-7.13,-6.54", thin_snow_in_mild_air[1], sea]),
-    (
-      "2027-03-01",
-      ["-28.8,-28.8,-28.8,-28.8,-28.8,0,0,0", "0,-13.8,-11.8,-9.8,-7.8,-5.8,-3.8,-1.8", sea],
-    ),
-    (
-      "2027-04-01",
-      [
-        "-23.4,-23.4,-23.4,-23.4,-23.4,-17.8,-16.2,-14.6",
-        "-13,-11.4,-9.8,-8.2,-6.6,-5,-3.4,-1.8",
-        sea,
-      ],
-    ),
+  winter: List<Logged> = [
+    on_day("2027-01-01", thin_snow),
+    on_day("2027-02-01", ["-9.8,-9.8,-9.8,-9.8,-9.8,0,-7.13,-6.54", thin_snow_in_mild_air[1], sea]),
+    on_day("2027-03-01", [
+      "-28.8,-28.8,-28.8,-28.8,-28.8,0,0,0",
+      "0,-13.8,-11.8,-9.8,-7.8,-5.8,-3.8,-1.8",
+      sea,
+    ]),
+    on_day("2027-04-01", [
+      "-23.4,-23.4,-23.4,-23.4,-23.4,-17.8,-16.2,-14.6",
+      "-13,-11.4,-9.8,-8.2,-6.6,-5,-3.4,-1.8",
+      sea,
+    ]),
   ]
-  expect_given("--ice-top 0.5", winter, [
-    ",0.500,1.500,,1.000,,,,unclear given_top",
-    ",0.500,1.500,,1.000,,,6,unclear mild given_top bad_sensors",
-    ",0.500,,,,,,,unclear given_top",
-    ",0.500,1.500,,1.000,,,,unclear given_top",
-  ])
+  expect_rows(
+    winter,
+    [
+      ",0.500,1.500,,1.000,,,,unclear given_top",
+      ",0.500,1.500,,1.000,,,6,unclear mild given_top bad_sensors",
+      ",0.500,,,,,,,unclear given_top",
+      ",0.500,1.500,,1.000,,,,unclear given_top",
+    ],
+    options: "--ice-top 0.5",
+  )
 }
 
 // The same ice under deeper snow, so that its top shows at 0.6 m.
@@ -705,13 +692,13 @@ test "a slip is suspected if more tops differ than agree, while it's in force" w
     ),
   )
   with_tool(() => {
-    printed = run_command("{example_chain} --ice-top 0.5", input: daily_log("01", profiles))
+    printed = run_command("{example_chain} --ice-top 0.5", input: log_of(daily(profiles)))
     expect printed.exit_code == 0 and printed.stderr == stderr
   })
 }
 
 test "each thaw is reported once, even if the same depth is given again" with scenarios {
-  input = daily_log("01", [snowy, snowy, melting, melting, snowy, melting])
+  input = log_of(daily([snowy, snowy, melting, melting, snowy, melting]))
   with_tool(() => {
     expect run_command("{example_chain} --ice-top 0.5@2 --ice-top 0.5@5", input: input).stderr
       == "icebuoy: --ice-top 0.500@2 ended with a thaw in profile 3\n"
@@ -720,7 +707,7 @@ test "each thaw is reported once, even if the same depth is given again" with sc
 }
 
 test "a given top changes nothing with --temperatures, and gets no warning" with scenarios {
-  input = daily_log("01", [deep_snow, melting])
+  input = log_of(daily([deep_snow, melting]))
   with_tool(() => {
     expect run_command("{example_chain} --temperatures --ice-top 0.5", input: input)
       == run_command("{example_chain} --temperatures", input: input)
@@ -732,17 +719,6 @@ const seven_kept = "--sensors 7 --per-line 4 --spacing 0.1 --keep-short --temper
 
 fn listed(outcome: Str, lines: [Int]) -> Text {
   lines.map(line => "icebuoy: {outcome} line {line}: no ; at the end\n").join("")
-}
-
-// Gives the example's chain these parts of one damaged profile, and checks its row from
-// `surface_m`.
-fn expect_damaged_row(options: Str, parts: [Text], cells: Str, stderr: Str) {
-  input = "P,{new_year},85,10;\n" + parts.map(part => "T,{new_year},{part}\n").join("")
-  stdout = report.summary_header + "1,{new_year},85,10,{new_year},{cells}\n"
-  with_tool(() => {
-    expect run_command("{example_chain} {options}", input: input)
-      == CommandResult { exit_code: 1, stdout, stderr }
-  })
 }
 
 // Checks the time and the values of each profile of seven sensors. A missing value is written as _.
@@ -761,12 +737,18 @@ fn expect_kept(input: Str, profiles: [(Text, Text)], stderr: Str) {
 }
 
 test "a short line saves the thickness, but only with --keep-short" with scenarios {
-  parts: List<Text> = ["1,{snowy[0]};", "2,{snowy[1]};", "3,-1.8,-1.8,-1.8,-1.8,-1.8,-1.8,-1"]
+  lines: List<Text> = ["1,{snowy[0]};", "2,{snowy[1]};", "3,-1.8,-1.8,-1.8,-1.8,-1.8,-1.8,-1"]
   (option, cells, outcome) = each(
     ("--keep-short", "0.300,0.500,1.500,0.200,1.000,23..24,,,incomplete", "kept"),
     ("", "0.300,0.500,,0.200,,17..24,,,unclear incomplete", "skipped"),
   )
-  expect_damaged_row(option, parts, cells, listed(outcome, [4]))
+  expect_rows(
+    [Logged { time: new_year, lines }],
+    [cells],
+    options: option,
+    exit_code: 1,
+    stderr: listed(outcome, [4]),
+  )
 }
 
 test "what follows a short line's last comma is never a reading" with scenarios {
@@ -781,7 +763,7 @@ test "what follows a short line's last comma is never a reading" with scenarios 
 }
 
 test "another copy supplies the rest of a short line, before or after it" with scenarios {
-  parts: List<Text> = [
+  lines: List<Text> = [
     "1,-25.8,-25.8,-2",
     "1,{snowy[0]};",
     "2,{snowy[1]};",
@@ -789,7 +771,13 @@ test "another copy supplies the rest of a short line, before or after it" with s
     "3,{sea};",
   ]
   stderr = listed("kept", [2, 5])
-  expect_damaged_row("--keep-short", parts, "0.300,0.500,1.500,0.200,1.000,,,,ok", stderr)
+  expect_rows(
+    [Logged { time: new_year, lines }],
+    ["0.300,0.500,1.500,0.200,1.000,,,,ok"],
+    options: "--keep-short",
+    exit_code: 1,
+    stderr: stderr,
+  )
 }
 
 test "a short line that contradicts its profile starts a new one" with scenarios {
@@ -846,11 +834,12 @@ test "a restart on the end of a kept line still separates the parts" with scenar
 }
 
 test "kept values are used with a given top" with scenarios {
-  expect_damaged_row(
-    "--keep-short --ice-top 0.5",
-    ["2,{snowy[1]};", "3,{sea}"],
-    ",0.500,1.500,,1.000,1..8 24,,,unclear mild given_top incomplete",
-    listed("kept", [3]),
+  expect_rows(
+    [Logged { time: new_year, lines: ["2,{snowy[1]};", "3,{sea}"] }],
+    [",0.500,1.500,,1.000,1..8 24,,,unclear mild given_top incomplete"],
+    options: "--keep-short --ice-top 0.5",
+    exit_code: 1,
+    stderr: listed("kept", [3]),
   )
 }
 
@@ -970,7 +959,7 @@ test "a lower chain that freezes is stuck, though its first sensor stopped last"
     "0.300,0.500,,0.200,,,9..15,,unclear bad_sensors unchanged",
   ]
   later = List<Text>.filled(7, "0.300,0.500,,0.200,,,9..15,,unclear bad_sensors")
-  expect_days(example_chain, "01", january, rows + later)
+  expect_rows(daily(january), rows + later)
 }
 
 test "one sensor that reads 0.7 °C too cold isn't the top of the ice" with scenarios {
@@ -986,7 +975,7 @@ test "one sensor that reads 0.7 °C too cold isn't the top of the ice" with scen
   })
 
   rows = List<Text>.filled(3, "0.300,,1.800,,,,,,unclear")
-  expect_days("--sensors 120 --per-line 8 --spacing 0.02", "01", january, rows)
+  expect_rows(daily(january), rows, chain_options: "--sensors 120 --per-line 8 --spacing 0.02")
 }
 
 // Under 0.5 m of snow, the lost line held both sides of the ice.
@@ -997,17 +986,23 @@ test "a lost line doesn't turn snow into none, and a given top fills in" with sc
     ("", "0.250,,,,,9..16,,,unclear incomplete"),
     ("--ice-top 0.75", "0.250,0.750,,0.500,,9..16,,,unclear given_top incomplete"),
   )
-  expect_given(tops, in_january([only_snow_and_sea]), [cells])
+  expect_rows(daily([only_snow_and_sea]), [cells], options: tops)
 }
 
 test "a cut line that held the top doesn't move it" with scenarios {
-  parts: List<Text> = [
+  lines: List<Text> = [
     "1,-26.9,-26.9,-26.9,-24.2,-18",
     "2,-10.6,-9.9,-9.1,-8.4,-7.7,-6.9,-6.2,-5.5;",
     "3,-4.7,-4,-3.3,-2.5,-1.8,-1.8,-1.8,-1.8;",
   ]
   cells = "0.200,,1.999,,,5..8,,,unclear incomplete"
-  expect_damaged_row("--keep-short", parts, cells, listed("kept", [2]))
+  expect_rows(
+    [Logged { time: new_year, lines }],
+    [cells],
+    options: "--keep-short",
+    exit_code: 1,
+    stderr: listed("kept", [2]),
+  )
 }
 
 test "a top is empty within two spacings of a gap of 0.2 m, and no further" with scenarios {
@@ -1016,7 +1011,7 @@ test "a top is empty within two spacings of a gap of 0.2 m, and no further" with
     ["-28.2,-28.2,-28.2,-28.2,-20.5,-12.8,-11.7,-10.6", ",,,-6.2,-5.1,-4,-2.9,-1.8", sea],
     ["-30.6,-30.6,-30.6,-30.6,-22.2,-13.8,-12.6,", ",-9,-7.8,-6.6,-5.4,-4.2,-3,-1.8", sea],
   ]
-  expect_days(example_chain, "01", january, [
+  expect_rows(daily(january), [
     "0.300,,1.500,,,8..10,,,unclear incomplete",
     "0.300,0.500,1.500,0.200,1.000,9..11,,,incomplete",
     "0.300,0.500,1.500,0.200,1.000,8..9,,,incomplete",
@@ -1041,16 +1036,14 @@ test "one bad profile doesn't make the sea stuck" with scenarios {
     rows[4] = "0.300,0.500,,0.200,,9..16,,17,unclear incomplete bad_sensors"
   }
 
-  expect_days(example_chain, "01", january, rows)
+  expect_rows(daily(january), rows)
 }
 
 test "a spike just under the ice isn't its top, though its neighbor is blamed" with scenarios {
-  expect_row(
-    [
-      "-36.3,-36.3,-36.3,-36.3,-33.3,-30.3,-27.3,-24.3",
-      "-21.3,-18.3,-15.3,-12.3,-9.3,-6.3,-3.3,-1.8",
-      "-2.8,-1.8,-1.8,-1.8,-1.8,-1.8,-1.8,-1.8",
-    ],
-    "0.300,,,,,,,16,unclear bad_sensors",
-  )
+  parts: List<Text> = [
+    "-36.3,-36.3,-36.3,-36.3,-33.3,-30.3,-27.3,-24.3",
+    "-21.3,-18.3,-15.3,-12.3,-9.3,-6.3,-3.3,-1.8",
+    "-2.8,-1.8,-1.8,-1.8,-1.8,-1.8,-1.8,-1.8",
+  ]
+  expect_rows(daily([parts]), ["0.300,,,,,,,16,unclear bad_sensors"])
 }
