@@ -63,7 +63,8 @@ test "a few failed sensors anywhere, whatever they read, move nothing" {
   expect locate(profile, hundred) == truth
 }
 
-test "a missing line may hide a boundary, but never moves one" {
+// This profile is exact, and its sensors are close. In others, a missing line can move a boundary.
+test "in one clean profile, 20 missing sensors may hide a boundary, but don't move one" {
   var profile = column(10)
   first = each(0..80)
   for sensor in first..first + 20 { profile[sensor] = :missing }
