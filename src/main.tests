@@ -57,6 +57,8 @@ test "a missing file or a wrong option exits with 2" with scenarios {
   with_tool(() => {
     expect run_command("{three} x")
       == CommandResult { exit_code: 2, stderr: "icebuoy: \"x\": no such file or folder\n" }
+    expect run_command("{example_chain} absent.log")
+      == CommandResult { exit_code: 2, stderr: "icebuoy: \"absent.log\": no such file or folder\n" }
     expect run_command("log").exit_code == 2
     expect run_command("--sensors 0 --per-line 2 --spacing 0.1 log").exit_code == 2
     expect run_command("--sensors 3 --per-line 2 --spacing 0 log").exit_code == 2

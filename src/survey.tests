@@ -144,6 +144,6 @@ test "a surface or a bottom that a given top emptied has no say" {
   expect survey(log, thirty, 6, Map.of_pairs([(2, 2.0)]))[0].marks == [:surface_jump]
 }
 
-test "a given top right at the surface makes bare ice" {
+test "a given top right at the surface makes bare ice, if the bottom is known" {
   expect marks_under([(1, 0.3)], [(3, 6)]) == [[:bare_ice, :given_top, :top_differs]]
 }

@@ -103,6 +103,26 @@ test "a given top takes thin snow out of what passed for bare ice" with scenario
   )
 }
 
+test "a given top right at the surface isn't bare_ice without a bottom" with scenarios {
+  january: List<List<Text>> = [
+    [
+      "-22.8,-22.8,-22.8,-22.8,-21.4,-20,-18.6,-17.2",
+      "-15.8,-14.4,-13,-11.6,-10.2,-8.8,-7.4,-6",
+      "-4.6,-3.2,-1.8,-1.8,-1.8,-1.8,-1.8,-1.8",
+    ],
+    [
+      "-24.3,-24.3,-24.3,-24.3,-22.8,-21.3,-19.8,-18.3",
+      "-16.8,-15.3,-13.8,-12.3,-10.8,-9.3,-7.8,-6.3",
+      "",
+    ],
+  ]
+  rows: List<Text> = [
+    "0.300,0.300,1.800,0.000,1.500,,,,bare_ice",
+    "0.300,0.300,,0.000,,17..24,,,unclear given_top incomplete",
+  ]
+  expect_rows(daily(january), rows, options: "--ice-top 0.3")
+}
+
 test "a given top waits for its start, and empties a depth that crosses it" with scenarios {
   profiles = daily([snowy, snowy_and_colder, snowy, snowy_and_colder, snowy])
   expect_rows(

@@ -1,9 +1,9 @@
-// How damaged lines, restarts and comments are read.
+// How damaged lines, restarts, comments and positions are read.
 import server/scenarios { CommandResult, run_command }
 import ../main { with_tool }
 import ../records
 import ../report
-import ./helpers { four, noon, three }
+import ./helpers { example_chain, four, new_year, noon, three }
 
 fn parts_around(comments: Str) -> Text {
   "P,{noon},85,10;\nT,{noon},1,-20,-19;\n{comments}\nT,{noon},2,-18,-17;\n"
@@ -53,5 +53,60 @@ test "other comments change nothing, so a part can be commented out" with scenar
   stdout = report.summary_header + "1,{noon},85,10,{noon},,,,,,,,,uniform\n"
   with_tool(() => {
     expect run_command(four, input: input) == CommandResult { stdout }
+  })
+}
+
+test "a log with no temperatures gives just the header" with scenarios {
+  input = "# Deployed today\n\nR;\nP,{new_year},85,10;\n"
+  with_tool(() => {
+    expect run_command(example_chain, input: input)
+      == CommandResult { stdout: report.summary_header }
+  })
+}
+
+test "parts may come in any order, but one that's sent again late splits a reading" with scenarios {
+  next_day = "2027-01-02T00:00:00Z"
+  input = """
+    T,{new_year},2,-19,-18.5;
+    T,{new_year},1,-20,-19.5;
+    T,{next_day},1,-21,-20.5;
+    T,{new_year},2,-19,-18.5;
+    T,{next_day},2,-20,-19.5;
+
+    """
+  stdout = report.summary_header
+    + "1,{new_year},,,,,,,,,,,,uniform no_position\n"
+    + "2,{next_day},,,,,,,,,3..4,,,uniform incomplete no_position\n"
+    + "3,{new_year},,,,,,,,,1..2,,,uniform incomplete clock unchanged no_position\n"
+    + "4,{next_day},,,,,,,,,1..2,,,uniform incomplete no_position\n"
+  with_tool(() => {
+    expect run_command(four, input: input) == CommandResult { stdout }
+  })
+}
+
+test "a position of 0,0 is printed, and a longitude past 180 is skipped" with scenarios {
+  input = """
+    P,2027-01-01T00:00:00Z,0,0;
+    T,2027-01-01T06:00:00Z,1,-20,-19.5;
+    T,2027-01-01T06:00:00Z,2,-19,-18.5;
+    T,2027-01-02T00:00:00Z,1,-21,-20.5;
+    T,2027-01-02T00:00:00Z,2,-20,-19.5;
+    P,2027-01-02T06:00:00Z,85.10,-170.50;
+    T,2027-01-03T06:00:00Z,1,-22,-21.5;
+    T,2027-01-03T06:00:00Z,2,-21,-20.5;
+    T,2027-01-03T06:00:01Z,1,-23,-22.5;
+    T,2027-01-03T06:00:01Z,2,-22,-21.5;
+    P,2027-01-03T07:00:00Z,85.2,189.5;
+
+    """
+  fix = "85.1,-170.5,2027-01-02T06:00:00Z"
+  stdout = report.summary_header
+    + "1,2027-01-01T06:00:00Z,0,0,2027-01-01T00:00:00Z,,,,,,,,,uniform\n"
+    + "2,2027-01-02T00:00:00Z,{fix},,,,,,,,,uniform\n"
+    + "3,2027-01-03T06:00:00Z,{fix},,,,,,,,,uniform\n"
+    + "4,2027-01-03T06:00:01Z,{fix},,,,,,,,,uniform old_position\n"
+  stderr = "icebuoy: skipped line 11: {records.Damage.bad_position.message}\n"
+  with_tool(() => {
+    expect run_command(four, input: input) == CommandResult { exit_code: 1, stdout, stderr }
   })
 }

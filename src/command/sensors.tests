@@ -1,5 +1,5 @@
 // Which sensors are rejected or called stuck, and what that costs the rows.
-import server/scenarios { run_command }
+import server/scenarios { CommandResult, run_command, write_file }
 import ../chain
 import ../main { with_tool }
 import ../report
@@ -27,6 +27,13 @@ const at_minus_35: List<Text> = [
   "-11.8,-10.8,-9.8,-8.8,-7.8,-6.8,-5.8,-4.8",
 ]
 
+// The same ice as in `snowy`.
+const snowy_and_coldest: List<Text> = [
+  "-30.6,-30.6,-30.6,-30.6,-22.2,-13.8,-12.6,-11.4",
+  "-10.2,-9,-7.8,-6.6,-5.4,-4.2,-3,-1.8",
+  sea,
+]
+
 test "a spike and a value out of range are both rejected, and printed as they were" with scenarios {
   input = "T,{noon},1,-9,-9,-5,-9,-9,85;\n"
   six = "--sensors 6 --per-line 6 --spacing 0.1"
@@ -36,6 +43,36 @@ test "a spike and a value out of range are both rejected, and printed as they we
     lines = run_command("{six} --temperatures", input: input).stdout.lines().map(line => copy line)
     expect lines[3] == "1,{noon},3,0.200,-5,spike"
     expect lines[6] == "1,{noon},6,0.500,85,out_of_range"
+  })
+}
+
+test "--temperatures prints each of the five statuses" with scenarios {
+  log = """
+    T,2027-01-01T00:00:00Z,1,-20,-19,-18,-17;
+    T,2027-01-01T00:00:00Z,2,-16,-15,-14,-13;
+    T,2027-01-02T00:00:00Z,1,-20.3,-19.3,-18,-17.3;
+    T,2027-01-02T00:00:00Z,2,-16.3,-10,-14.3,85;
+    T,2027-01-03T00:00:00Z,1,-20.6,-19.6,-18,-17.6;
+    T,2027-01-03T00:00:00Z,2,-16.6,-15.6,,-13.6;
+
+    """
+  depths = "0.000 0.250 0.500 0.750 1.000 1.250 1.500 1.750".words().list()
+  days: List<Text> = [
+    "-20,good -19,good -18,stuck -17,good -16,good -15,good -14,good -13,good",
+    "-20.3,good -19.3,good -18,stuck -17.3,good -16.3,good -10,spike -14.3,good 85,out_of_range",
+    "-20.6,good -19.6,good -18,stuck -17.6,good -16.6,good -15.6,good ,missing -13.6,good",
+  ]
+  var stdout: Text = report.temperatures_header
+  for at, day in days {
+    for sensor, cells in day.words().list() {
+      stdout.add("{at + 1},2027-01-0{at + 1}T00:00:00Z,{sensor + 1},{depths[sensor]},{cells}\n")
+    }
+  }
+
+  options = "--sensors 8 --per-line 4 --spacing 0.25 --stuck-after 3 --temperatures"
+  with_tool(() => {
+    write_file("buoy.log", log)
+    expect run_command("{options} buoy.log") == CommandResult { stdout }
   })
 }
 
@@ -99,13 +136,19 @@ test "a pond that formed in mild weather isn't stuck when the cold comes" with s
   )
 }
 
+test "wet snow at 0 °C is called stuck if the ice beneath it warms" with scenarios {
+  ice_by_day: List<Text> = ["-1.5", "-1.36", "-1.22", "-1.08", "-0.94", "-0.8"]
+  var june = List<List<Text>>()
+  for day, ice in ice_by_day {
+    air = "0.{3 + day % 2}"
+    june.push(["{air},{air},{air},0,0,0,{ice},{ice}", List.filled(8, ice).join(","), sea])
+  }
+
+  expect_rows(daily(june, month: "06"), List<Text>.filled(6, ",,,,,,4..6,,uniform bad_sensors"))
+}
+
 test "one bad profile doesn't make the sea stuck" with scenarios {
-  coldest: List<Text> = [
-    "-30.6,-30.6,-30.6,-30.6,-22.2,-13.8,-12.6,-11.4",
-    "-10.2,-9,-7.8,-6.6,-5.4,-4.2,-3,-1.8",
-    sea,
-  ]
-  var january = List.filled_by(10, day => [snowy, snowy_and_colder, coldest][day % 3])
+  var january = List.filled_by(10, day => [snowy, snowy_and_colder, snowy_and_coldest][day % 3])
   var rows = List<Text>.filled(10, "0.300,0.500,1.500,0.200,1.000,,,,ok")
   if each("two sensors", "a spike beside a lost line") == "two sensors" {
     january[4][2] = "-1.8,-1.8,-1.8,-1.8,-1.8,-1.8,-3.3,-3.3"
@@ -118,4 +161,12 @@ test "one bad profile doesn't make the sea stuck" with scenarios {
   }
 
   expect_rows(daily(january), rows)
+}
+
+test "two bad profiles do, for as long as it holds its value" with scenarios {
+  bad = snowy_and_coldest[..2] + ["-1.8,-1.8,-1.8,-1.8,-1.8,-1.8,-3.3,-3.3"]
+  expect_rows(
+    daily([snowy_and_colder, bad, snowy, snowy_and_colder, bad, snowy]),
+    List<Text>.filled(6, "0.300,0.500,1.500,0.200,1.000,,21..22,,bad_sensors"),
+  )
 }
