@@ -1,28 +1,21 @@
 #!/usr/bin/env python3
 """Measures README.md's figures for how far off a thickness can be: slow/accuracy.py tmp/icebuoy"""
-import csv
 import itertools
-import subprocess
+import os
 import sys
 from collections import Counter
 from multiprocessing import Pool
 from pathlib import Path
 
 sys.path.insert(0, str(Path(__file__).parent.parent / "test"))
+from command import Chain, run
 from simulate import ICE_TOP, buoy, chill_one_sensor, cut_lines, freeze_lower_chain
 
-CHAINS = [(200, 20, 0.02), (100, 20, 0.04), (40, 8, 0.1)]
+CHAINS = [Chain(200, 20, 0.02), Chain(100, 20, 0.04), Chain(40, 8, 0.1)]
 SNOW_DEPTHS = [0, 0.03, 0.12, 0.3, 0.45]
 ICE_THICKNESSES = [0.4, 1.1, 2.0]
 YEARS = list(itertools.product(CHAINS, SNOW_DEPTHS, ICE_THICKNESSES)) * 4
 LAYERS = {"snow": ("surface", "ice_top"), "ice": ("ice_top", "ice_bottom")}
-
-
-def run(lines, options, exit_code=0):
-    done = subprocess.run([sys.argv[1], *options], input="".join(lines), capture_output=True,
-                          text=True)
-    assert done.returncode == exit_code, done.stderr[-500:]
-    return list(csv.DictReader(done.stdout.splitlines())), done.stderr
 
 
 def errors_in(rows, truth, label):
@@ -40,17 +33,17 @@ def errors_in(rows, truth, label):
 
 def measure_year(seed, start):
     """Runs a year as it is, with the true top, with a tenth of its T lines cut, and with failures."""
-    (sensors, per_line, spacing), snow, ice = start
-    lines, truth, _ = buoy(seed, 330, sensors, per_line, spacing, snow=snow, ice=ice)
-    chain = f"--sensors {sensors} --per-line {per_line} --spacing {spacing}".split()
-    plain, _ = run(lines, chain)
-    helped, warnings = run(lines, chain + [f"--ice-top={ICE_TOP}"])
+    chain, snow, ice = start
+    lines, truth, _ = buoy(seed, 330, chain, snow=snow, ice=ice)
+    plain = run(chain, lines=lines).rows()
+    with_top = run(chain, f"--ice-top={ICE_TOP}", lines=lines)
+    helped, warnings = with_top.rows(), with_top.stderr
     cut = cut_lines(lines, seed, share=0.1)
-    skipped, _ = run(cut, chain, exit_code=1)
-    kept, _ = run(cut, chain + ["--keep-short"], exit_code=1)
-    chilled, _ = run(chill_one_sensor(lines, truth, seed, per_line, spacing), chain)
-    frozen_lines, stopped = freeze_lower_chain(lines, truth, seed, sensors, per_line, spacing)
-    frozen, _ = run(frozen_lines, chain)
+    skipped = run(chain, lines=cut, exit_code=1).rows()
+    kept = run(chain, "--keep-short", lines=cut, exit_code=1).rows()
+    chilled = run(chain, lines=chill_one_sensor(lines, truth, seed, chain)).rows()
+    frozen_lines, stopped = freeze_lower_chain(lines, truth, seed, chain)
+    frozen = run(chain, lines=frozen_lines).rows()
 
     counts = Counter({f"years with a warning of {word}": int(word in warnings)
                       for word in ["thaw", "differs"]})
@@ -69,6 +62,7 @@ def measure_year(seed, start):
 
 
 if __name__ == "__main__":
+    os.environ["PROGRAM"] = sys.argv[1]
     with Pool() as pool:
         years = pool.starmap(measure_year, enumerate(YEARS, 100))
     print(f"{len(YEARS)} years")

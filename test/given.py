@@ -1,22 +1,14 @@
 #!/usr/bin/env python3
 """Runs simulated years with --ice-top, and compares the rows and warnings with a plain model's."""
-import csv
-import os
-import subprocess
 from collections import Counter, defaultdict
 from decimal import Decimal
 
+from command import Chain, run
 from simulate import buoy
 
 DEPTHS = ["surface_m", "ice_top_m", "ice_bottom_m"]
 BY_DEPTHS = ["uniform", "unclear", "bare_ice", "mild", "given_top", "top_differs"]
 outcomes = Counter()
-
-
-def run(lines, options):
-    done = subprocess.run([os.environ["PROGRAM"], *options], input="".join(lines),
-                          capture_output=True, text=True, check=True)
-    return list(csv.DictReader(done.stdout.splitlines())), done.stderr.splitlines()
 
 
 def find_thaw(top, numbers, good):
@@ -72,20 +64,20 @@ def check_sheet(lines, chain, plain, good, sheet):
             warnings.append({f"{top:.3f}@{start}", "differs"})
             outcomes["slip"] += 1
 
-    rows, errors = run(lines, chain + [f"--ice-top={depth}@{start}" for depth, start in sheet])
+    printed = run(chain, *(f"--ice-top={depth}@{start}" for depth, start in sheet), lines=lines)
+    rows = printed.rows()
     for row, model in zip(without_jumps(rows), expected, strict=True):
         assert row == model, (sheet, row, model)
-    for line, words in zip(errors, warnings, strict=True):
+    for line, words in zip(printed.stderr.splitlines(), warnings, strict=True):
         assert words <= set(line.split()), (sheet, line, words)
     assert not any("given_top" in row["marks"] and "ice_top_jump" in row["marks"] for row in rows)
 
 
-def check_year(seed, sensors, per_line, spacing, **start):
-    lines, _, _ = buoy(seed, 330, sensors, per_line, spacing, **start)
-    chain = f"--sensors {sensors} --per-line {per_line} --spacing {spacing}".split()
-    plain, _ = run(lines, chain)
+def check_year(seed, chain, **start):
+    lines, _, _ = buoy(seed, 330, chain, **start)
+    plain = run(chain, lines=lines).rows()
     good = defaultdict(list)
-    for reading in run(lines, chain + ["--temperatures"])[0]:
+    for reading in run(chain, "--temperatures", lines=lines).rows():
         if reading["status"] == "good":
             sample = Decimal(reading["depth_m"]), Decimal(reading["temperature_c"])
             good[int(reading["profile"])].append(sample)
@@ -96,8 +88,8 @@ def check_year(seed, sensors, per_line, spacing, **start):
     check_sheet(lines, chain, plain, good, [("0", 1), ("3.8", 300), ("1.5", 600), ("0.8", 9999)])
 
 
-check_year(21, 200, 20, 0.02, snow=0.03, ice=0.4)
-check_year(22, 100, 20, 0.04, snow=0.0, ice=2.0)
-check_year(23, 40, 8, 0.1, snow=0.3, ice=1.1)
+check_year(21, Chain(200, 20, 0.02), snow=0.03, ice=0.4)
+check_year(22, Chain(100, 20, 0.04), snow=0.0, ice=2.0)
+check_year(23, Chain(40, 8, 0.1), snow=0.3, ice=1.1)
 print(dict(outcomes))
 assert set(outcomes) == {"uniform", "kept", "filled", "replaced", "thaw", "slip"}

@@ -1,31 +1,21 @@
 #!/usr/bin/env python3
 """Runs the built program on simulated years, and compares what it says with the truth."""
-import csv
-import os
-import subprocess
-
+from command import Chain, run
 from simulate import buoy, freeze_lower_chain
 
 BOUNDARIES = ["surface", "ice_top", "ice_bottom"]
 
 
-def run(lines, sensors, per_line, spacing, *options):
-    chain = f"--sensors {sensors} --per-line {per_line} --spacing {spacing}".split()
-    done = subprocess.run([os.environ["PROGRAM"], *chain, *options], input="".join(lines),
-                          capture_output=True, text=True, check=True)
-    return list(csv.DictReader(done.stdout.splitlines()))
-
-
-def expected_profiles(lines, sensors, per_line):
+def expected_profiles(lines, chain):
     """A plain model of assembly: one profile for each time between two restarts."""
     profiles, restarts = {}, 0
     for line in lines:
         kind, stamp, *fields = line.rstrip(";\n").split(",")
         restarts += kind == "R"
         if kind == "T":
-            profile = profiles.setdefault((restarts, stamp), [None] * sensors)
+            profile = profiles.setdefault((restarts, stamp), [None] * chain.sensors)
             for offset, value in enumerate(fields[1:]):
-                profile[(int(fields[0]) - 1) * per_line + offset] = float(value)
+                profile[(int(fields[0]) - 1) * chain.per_line + offset] = float(value)
     return profiles
 
 
@@ -80,26 +70,27 @@ def check_mild(readings, rows, truth):
 
 
 def check_frozen_chain(lines, truth, seed, chain):
-    frozen, stopped = freeze_lower_chain(lines, truth, seed, *chain)
-    stale = [row for row in run(frozen, *chain) if row["time"] > stopped and row["ice_bottom_m"]]
+    frozen, stopped = freeze_lower_chain(lines, truth, seed, chain)
+    rows = run(chain, lines=frozen).rows()
+    stale = [row for row in rows if row["time"] > stopped and row["ice_bottom_m"]]
     assert not stale, f"a frozen chain gave a bottom in {len(stale)} later rows"
 
 
-def check_year(seed, sensors, per_line, spacing, least_known, **start):
-    print(f"seed {seed}: {sensors} sensors, {spacing} m apart, {start}")
-    lines, truth, stuck_since = buoy(seed, 330, sensors, per_line, spacing, **start)
-    rows = run(lines, sensors, per_line, spacing)
-    readings = run(lines, sensors, per_line, spacing, "--temperatures")
-    check_assembly(readings, rows, expected_profiles(lines, sensors, per_line), spacing)
-    check_stuck(readings, truth, stuck_since, spacing)
-    check_boundaries(rows, truth, spacing, least_known)
+def check_year(seed, chain, least_known, **start):
+    print(f"seed {seed}: {chain.sensors} sensors, {chain.spacing} m apart, {start}")
+    lines, truth, stuck_since = buoy(seed, 330, chain, **start)
+    rows = run(chain, lines=lines).rows()
+    readings = run(chain, "--temperatures", lines=lines).rows()
+    check_assembly(readings, rows, expected_profiles(lines, chain), chain.spacing)
+    check_stuck(readings, truth, stuck_since, chain.spacing)
+    check_boundaries(rows, truth, chain.spacing, least_known)
     check_mild(readings, rows, truth)
-    check_frozen_chain(lines, truth, seed, (sensors, per_line, spacing))
+    check_frozen_chain(lines, truth, seed, chain)
 
 
-check_year(11, 200, 20, 0.02, least_known=0.7, snow=0.12, ice=1.1)
+check_year(11, Chain(200, 20, 0.02), least_known=0.7, snow=0.12, ice=1.1)
 # Until February this snow holds only one sensor, which is often too few to show a slope.
-check_year(12, 200, 20, 0.02, least_known=0.4, snow=0.03, ice=0.4)
-check_year(13, 200, 20, 0.02, least_known=0.4, snow=0.0, ice=1.1)
-check_year(14, 200, 20, 0.02, least_known=0.4, snow=0.35, ice=2.0)
-check_year(15, 40, 8, 0.1, least_known=0.7, snow=0.3, ice=1.1)
+check_year(12, Chain(200, 20, 0.02), least_known=0.4, snow=0.03, ice=0.4)
+check_year(13, Chain(200, 20, 0.02), least_known=0.4, snow=0.0, ice=1.1)
+check_year(14, Chain(200, 20, 0.02), least_known=0.4, snow=0.35, ice=2.0)
+check_year(15, Chain(40, 8, 0.1), least_known=0.7, snow=0.3, ice=1.1)

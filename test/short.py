@@ -1,14 +1,7 @@
 #!/usr/bin/env python3
 """Runs simulated years with cut lines, and checks that kept values are used like any others."""
-import os
-import subprocess
-
+from command import Chain, run
 from simulate import ICE_TOP, buoy, cut_lines
-
-
-def run(lines, options):
-    return subprocess.run([os.environ["PROGRAM"], *options], input="".join(lines),
-                          capture_output=True, text=True)
 
 
 def mend(sent, arrived):
@@ -26,22 +19,22 @@ def mend(sent, arrived):
     return lines, "".join(reports)
 
 
-def check_year(seed, sensors, per_line, spacing, share):
-    sent, _, _ = buoy(seed, 330, sensors, per_line, spacing)
+def check_year(seed, chain, share):
+    sent, _, _ = buoy(seed, 330, chain)
     arrived = cut_lines(sent, seed, share)
     mended, reports = mend(sent, arrived)
     assert "kept" in reports and "skipped" in reports
 
-    chain = f"--sensors {sensors} --per-line {per_line} --spacing {spacing}".split()
     for mode in [[], ["--temperatures"], [f"--ice-top={ICE_TOP}"]]:
-        found, model = run(arrived, chain + mode + ["--keep-short"]), run(mended, chain + mode)
-        assert (found.returncode, model.returncode) == (1, 0), (seed, mode)
+        found = run(chain, *mode, "--keep-short", lines=arrived, exit_code=1)
+        model = run(chain, *mode, lines=mended)
         assert found.stdout == model.stdout, (seed, mode)
         assert found.stderr == reports + model.stderr, (seed, mode)
 
-    found, model = run(arrived, chain), run([line for line in arrived if ";" in line], chain)
+    found = run(chain, lines=arrived, exit_code=1)
+    model = run(chain, lines=[line for line in arrived if ";" in line])
     assert found.stdout == model.stdout and found.stderr == reports.replace("kept", "skipped"), seed
 
 
-check_year(31, 200, 20, 0.02, share=0.1)
-check_year(32, 45, 8, 0.1, share=0.6)
+check_year(31, Chain(200, 20, 0.02), share=0.1)
+check_year(32, Chain(45, 8, 0.1), share=0.6)

@@ -60,8 +60,9 @@ def seasons(seed, days, snow=0.12, ice=1.1):
             yield START + timedelta(days=day), column, (top * CELL, ICE_TOP, bottom * CELL)
 
 
-def buoy(seed, days, sensors, per_line, spacing, **start):
+def buoy(seed, days, chain, **start):
     """Returns the log's lines, the true depths by time, and the time at which each sensor stuck."""
+    sensors, per_line, spacing = chain
     rng = random.Random(seed + 1000)
     errors = [rng.gauss(0, 0.03) for _ in range(sensors)]
     sticks_at = {s: rng.randrange(days * 4) for s in rng.sample(range(sensors), sensors // 12)}
@@ -108,23 +109,23 @@ def rewrite(lines, per_line, report):
     return [rewritten(line) if line.startswith("T,") else line for line in lines]
 
 
-def freeze_lower_chain(lines, truth, seed, sensors, per_line, spacing):
+def freeze_lower_chain(lines, truth, seed, chain):
     """Stops each sensor from somewhere in the ice downward, in any order, within ten winter days.
 
     Returns the log, and the time by which they've all stopped."""
     rng = random.Random(seed + 3000)
     times = list(truth)[rng.randrange(200, 600):][:40]
-    first = round(rng.uniform(ICE_TOP, truth[times[0]][2] - 0.3) / spacing)
-    stops_at, held = {sensor: rng.choice(times) for sensor in range(first, sensors)}, {}
+    first = round(rng.uniform(ICE_TOP, truth[times[0]][2] - 0.3) / chain.spacing)
+    stops_at, held = {sensor: rng.choice(times) for sensor in range(first, chain.sensors)}, {}
 
     def report(time, sensor, value):
         return held.setdefault(sensor, value) if time >= stops_at.get(sensor, "never") else value
 
-    return rewrite(lines, per_line, report), times[-1]
+    return rewrite(lines, chain.per_line, report), times[-1]
 
 
-def chill_one_sensor(lines, truth, seed, per_line, spacing):
+def chill_one_sensor(lines, truth, seed, chain):
     """Has one sensor read 0.75 °C too cold all year. It's in the ice by midwinter."""
     rng = random.Random(seed + 4000)
-    cold = round(rng.uniform(ICE_TOP, truth["2027-01-15T00:00:00Z"][2]) / spacing)
-    return rewrite(lines, per_line, lambda _, sensor, value: value - 0.75 * (sensor == cold))
+    cold = round(rng.uniform(ICE_TOP, truth["2027-01-15T00:00:00Z"][2]) / chain.spacing)
+    return rewrite(lines, chain.per_line, lambda _, sensor, value: value - 0.75 * (sensor == cold))
