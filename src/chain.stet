@@ -13,6 +13,8 @@ pub data Chain { sensors: SensorCount, per_line: SensorCount, spacing: Spacing }
 // The sensors that one line covers, from `first` up to but not including `end`.
 pub data Stretch { first: Size, end: Size }
 
+pub fn Stretch.size(self) -> Int { @end - @first }
+
 // Returns none if the chain has no such part. Parts are counted from 1, and the last may be short.
 pub fn Chain.stretch_of(self, part_number: Int) -> Stretch? {
   spec sensors_above = (part_number - 1) * @per_line

@@ -1,6 +1,6 @@
 // Reads the logger's lines. README.md describes their format.
 import time
-import ./chain { Celsius, Chain }
+import ./chain { Celsius, Chain, Stretch }
 
 pub type Degrees = Decimal(6)
 
@@ -28,7 +28,13 @@ pub table Damage  | message: Str {
 // Why a line is reported, and whether its whole values were kept all the same.
 pub data Fault { damage: Damage, is_kept: Bool = false }
 
-fn read_time(field: Str) -> Moment { time.parse(field) else fail Damage.bad_time }
+// What a `T` line says before its values: when they were read, and which sensors they're for.
+data Head { time: Moment, stretch: Stretch }
+
+// The head's fields are the `T`, the time and the part number.
+const head_size = 3
+
+fn read_time(field: [u8]) -> Moment { time.parse(field) else fail Damage.bad_time }
 
 fn read_value(field: Str) -> Celsius? {
   if field.is_empty() { return none }
@@ -44,33 +50,51 @@ spec fn is_value_of(value: Celsius?, field: [u8]) -> Bool {
   value is not none and field.utf8() is some(text) and value == Celsius.read(text)
 }
 
-// A line with too few or too many values is refused whole, since nothing says which are displaced.
-fn read_part(chain: Chain, taken_at: Moment, number: Int, fields: [Str]) -> Part {
-  // A line's place on the chain comes from its own number alone, and it fills that place exactly.
+fn read_head(chain: Chain, stamp: [u8], digits: [u8]) -> Head {
+  // A line's place on the chain comes from its own number alone.
   claim if succeeds {
-    result.first_sensor == (number - 1) * chain.per_line
-      and result.first_sensor + result.values.size == min(number * chain.per_line, chain.sensors)
+    time.parse(stamp) == result.time
+      and parsed_int(digits) is some(number)
+      and result.stretch.first == (number - 1) * chain.per_line
+      and result.stretch.end == min(number * chain.per_line, chain.sensors)
+  }
+
+  // A head is refused only if its time is unreadable, or the chain has no such part.
+  claim succeeds
+    == (time.parse(stamp) is not none
+      and parsed_int(digits) is some(number)
+      and 0 <= (number - 1) * chain.per_line < chain.sensors)
+
+  part_number = digits.to_int() else fail Damage.bad_part_number
+  taken_at = read_time(stamp)
+  stretch = chain.stretch_of(part_number) else fail Damage.bad_part_number
+  Head { time: taken_at, stretch }
+}
+
+// A line with too few or too many values is refused whole, since nothing says which are displaced.
+fn read_part(head: Head, fields: [Str]) -> Part {
+  // A part fills its head's place exactly.
+  claim if succeeds {
+    result.first_sensor == head.stretch.first
+      and result.first_sensor + result.values.size == head.stretch.end
       and result.values.size == fields.size
   }
 
   // Each value is the one in its own field.
   claim if succeeds {
-    result.time == taken_at and every at, field in fields { is_value_of(result.values[at], field) }
+    result.time == head.time and every at, field in fields { is_value_of(result.values[at], field) }
   }
 
-  // A part is refused only if the chain has no place of that size for it, or a field is unreadable.
-  spec sensors_above = (number - 1) * chain.per_line
+  // A part is refused only if it isn't the size of that place, or a field is unreadable.
   claim succeeds
-    == (0 <= sensors_above < chain.sensors
-      and fields.size == min(chain.per_line, chain.sensors - sensors_above)
+    == (fields.size == head.stretch.end - head.stretch.first
       and every field in fields { is_readable(field) })
 
-  stretch = chain.stretch_of(number) else fail Damage.bad_part_number
-  if fields.size != stretch.end - stretch.first { fail Damage.value_count }
+  if fields.size != head.stretch.size() { fail Damage.value_count }
 
   var values = List<Celsius?>()
   for field in fields { values.push(read_value(field)) }
-  Part { time: taken_at, first_sensor: stretch.first, values }
+  Part { time: head.time, first_sensor: head.stretch.first, values }
 }
 
 fn read_fix(taken_at: Moment, north: Str, east: Str) -> Fix {
@@ -117,10 +141,8 @@ fn read_record(chain: Chain, raw_line: [u8]) -> Record? {
   if body.has(';') { fail Damage.run_together }
   fields = body.split(',').map(field => field.trim())
   match fields {
-    ["T", stamp, digits, ..] => {
-      number = digits.to_int() else fail Damage.bad_part_number
-      :part(read_part(chain, read_time(stamp), number, fields[3..]))
-    }
+    ["T", stamp, digits, ..] =>
+      :part(read_part(read_head(chain, stamp, digits), fields[head_size..]))
     ["P", stamp, north, east] => :position(read_fix(read_time(stamp), north, east))
     // The clock may be unset after a restart, so the rest of this record isn't read.
     ["R", ..] => :restart
@@ -174,14 +196,15 @@ fn read_short(chain: Chain, line: [u8]) -> Part? {
   }
 
   fields = line.split(',').list()
-  if fields.size < 5 or fields[0].trim() != "T" { return none }
-  taken_at = try time.parse(fields[1].trim())
-  stretch = try chain.stretch_of(try fields[2].trim().to_int())
+  [kind, stamp, digits, _, ..] = fields else return none
+  if kind.trim() != "T" { return none }
+  head = read_head(chain, stamp.trim(), digits.trim()) catch _ { return none }
 
+  // No comma follows the last field, so it may have been cut.
   last = fields.size - 1
-  whole = fields[3..last]
-  lacking = stretch.end - stretch.first - whole.size
-  if lacking < 1 { return none }
+  whole = fields[head_size..last]
+  lacking = head.stretch.size() - whole.size
+  if whole.is_empty() or lacking < 1 { return none }
 
   // A line that kept its end lost its values somewhere else, so the rest may be displaced.
   if lacking > 1 and closes_its_line(fields[last]) { return none }
@@ -192,7 +215,7 @@ fn read_short(chain: Chain, line: [u8]) -> Part? {
     values.push(value)
   }
 
-  Part { time: taken_at, first_sensor: stretch.first, values }
+  Part { time: head.time, first_sensor: head.stretch.first, values }
 }
 
 // A `;` after an R closes the restart record that landed on the line, and not the line itself.
