@@ -42,7 +42,7 @@ pub fn locate(profile: [Reading], chain: Chain) -> Boundaries {
   claim if result.surface is some(depth) { is_evident(profile, chain, depth) }
   claim if result.ice_top is some(depth) { is_evident(profile, chain, depth) }
   claim if result.ice_bottom is some(depth) { is_evident(profile, chain, depth) }
-  claim if is_uniform(profile) or is_summer(profile) {
+  claim if has_narrow_span(profile) or is_summer(profile) {
     result.snow() is none and result.ice() is none
   }
 
@@ -164,19 +164,21 @@ fn confirm_all(proposal: Proposal, samples: [Sample], chain: Chain) -> Boundarie
     return Boundaries { surface: none, ice_top: none, ice_bottom: none }
   }
 
-  if proposal.is_top_at_the_sea or not is_cold_enough(samples) { found.ice_top = none }
+  if proposal.is_top_at_the_sea or not shows_heat_flow(samples) { found.ice_top = none }
   found
 }
 
+// Such a profile gives no thickness. The mark `uniform` goes by another span.
 pub fn is_too_uniform(profile: [Reading]) -> Bool {
-  claim result == (is_uniform(profile) or is_summer(profile))
+  claim result == (has_narrow_span(profile) or is_summer(profile))
 
-  not is_cold_enough(readings.good_samples(profile))
+  not shows_heat_flow(readings.good_samples(profile))
 }
 
 // The top of the ice shows by the heat that flows up through it from the sea. Without that, a bend
-// is only how far a night's cold has gone into wet snow.
-fn is_cold_enough(samples: [Sample]) -> Bool {
+// is only how far a night's cold has gone into wet snow. It takes a reading that's colder than the
+// sea, and a wide enough span.
+fn shows_heat_flow(samples: [Sample]) -> Bool {
   coldest = samples.min_by(sample => sample.temperature) else return false
   coldest.temperature < readings.coldest_seawater
     and samples.any(sample => sample.temperature >= least_span + coldest.temperature)
@@ -260,7 +262,7 @@ spec fn differ(a: Reading, b: Reading, least: Celsius) -> Bool {
   a is :good(cold) and b is :good(warm) and warm - cold >= least
 }
 
-pub spec fn is_uniform(profile: [Reading]) -> Bool {
+pub spec fn has_narrow_span(profile: [Reading]) -> Bool {
   every a in profile {
     every b in profile { not differ(a, b, 2.5) }
   }

@@ -157,7 +157,7 @@ pub spec fn is_applied(
   source: Source,
 ) -> Bool {
   top = given_top else return source is :own and printed == own
-  if boundaries.is_uniform(profile) or boundaries.is_summer(profile) {
+  if boundaries.has_narrow_span(profile) or boundaries.is_summer(profile) {
     return source is :own and printed == own
   }
 

@@ -55,10 +55,10 @@ const tail_length = 0.25
 const tail_chill = 0.07
 
 // How many meters of failed sensors a line may be drawn across.
-const widest_gap = 0.11
+const longest_bridge = 0.11
 
 pub fn propose(points: [Point], spacing: F64) -> Proposal {
-  lines = fit_around_gaps(points, spacing)
+  lines = fit_each_run(points, spacing)
   bends = find_bends(lines, spacing)
 
   surface = bends.first_where(bend => is_surface(bend, points))
@@ -95,11 +95,12 @@ pub fn propose(points: [Point], spacing: F64) -> Proposal {
   proposal
 }
 
-// No line is drawn across a wide gap, since a boundary may be hidden in it.
-fn fit_around_gaps(points: [Point], spacing: F64) -> List<Segment> {
+// A run of points ends where the next is too far off, since a boundary may be hidden between them.
+fn fit_each_run(points: [Point], spacing: F64) -> List<Segment> {
   var lines = List<Segment>(), first = 0
   for end in 1..=points.size {
-    if end == points.size or is_wide_gap(points[end - 1].depth, points[end].depth, spacing) {
+    if end == points.size
+        or is_too_far_to_bridge(points[end - 1].depth, points[end].depth, spacing) {
       lines.append(segments.fit(points[first..end]))
       first = end
     }
@@ -108,7 +109,9 @@ fn fit_around_gaps(points: [Point], spacing: F64) -> List<Segment> {
   lines
 }
 
-fn is_wide_gap(top: F64, bottom: F64, spacing: F64) -> Bool { bottom - top > widest_gap + spacing }
+fn is_too_far_to_bridge(top: F64, bottom: F64, spacing: F64) -> Bool {
+  bottom - top > longest_bridge + spacing
+}
 
 // Where the temperature first changes in earnest, which is known even if the surface isn't.
 fn top_of_slope(lines: [Segment], bottom: F64) -> F64 {
@@ -125,7 +128,7 @@ fn is_one_material(lines: [Segment], spacing: F64) -> Bool {
     }
 
     may_be_snow = upper.bottom - lines[0].top < deepest_snow
-    if may_be_snow and is_wide_gap(upper.bottom, lower.top, spacing) { return false }
+    if may_be_snow and is_too_far_to_bridge(upper.bottom, lower.top, spacing) { return false }
   }
 
   true

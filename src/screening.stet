@@ -36,7 +36,8 @@ const sea_reach: Meters = 0.2
 // How many sensors have to read seawater to show that the next one down is in the sea.
 const sea_witnesses = 3
 
-// One sensor's value, and the consecutive profiles that gave it. Gaps in its readings are skipped.
+// One sensor's value, and the consecutive profiles that gave it. A profile in which the sensor is
+// missing or out of range is skipped, and doesn't end the hold.
 data Hold { sensor: Size, temperature: Temperature, profiles: List<Size> }
 
 data Spread { low: Celsius, high: Celsius }

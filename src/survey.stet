@@ -40,9 +40,9 @@ pub data Row {
 // Ice drifts some kilometers in a day.
 const max_fix_age = 24h
 
-// A thickness that's unknown is put down to uniform temperatures if they span less than this. It
-// covers the melt season, with the air just above 0 °C and the sea just above -2 °C.
-const uniform_span: Celsius = 4
+// An unknown thickness is marked `unclear` if the good readings span this much. The melt season
+// spans less, with the air just above 0 °C and the sea just above -2 °C, and is marked `uniform`.
+const least_unclear_span: Celsius = 4
 
 // There's a top or a bottom of the ice, and no good reading of -12 °C or colder.
 spec fn is_mild(found: Boundaries, screened: [Reading]) -> Bool {
@@ -58,7 +58,7 @@ spec fn is_marked_truly(row: Row) -> Bool {
 }
 
 spec fn is_possible(found: Boundaries, screened: [Reading]) -> Bool {
-  is_too_uniform = boundaries.is_uniform(screened) or boundaries.is_summer(screened)
+  is_too_uniform = boundaries.has_narrow_span(screened) or boundaries.is_summer(screened)
   (if found.surface is some(surface) and found.ice_top is some(top) {
     surface <= top and not is_too_uniform
   })
@@ -206,7 +206,7 @@ fn boundary_marks(found: Boundaries, screened: [Reading]) -> List<Mark> {
   }
 
   good = screened.filter_map(reading => reading.if_good())
-  if good.min() is some(low) and good.max() is some(high) and high < uniform_span + low {
+  if good.min() is some(low) and good.max() is some(high) and high < least_unclear_span + low {
     return [:uniform]
   }
 
