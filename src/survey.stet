@@ -140,10 +140,14 @@ pub fn survey(
       + logger_marks(log, profiles, index)
       + change_marks(screened, edit latest)
       + fix_marks(fix, profile.time)
+
+    // These lead to `is_marked_truly`. Each of its marks can only come from one of those lists, and
+    // `weather_marks` gives `mild` just when it's due.
     prove marks.has(:mild) == weather_marks(found, screened).has(:mild)
     prove marks.has(:mild) == is_mild(found, screened)
     prove marks.has(:given_top) == source_marks(top_source).has(:given_top)
     prove marks.has(:top_differs) == source_marks(top_source).has(:top_differs)
+
     rows.push(Row {
       time: profile.time,
       fix,
@@ -163,7 +167,10 @@ pub fn survey(
 
 // A given top isn't a sighting, so it neither jumps nor outvotes a top that was seen.
 fn seen_top(row: Row) -> Meters? {
-  if row.marks.has(:given_top) { none } else { row.boundaries.ice_top }
+  match row.top_source {
+    :own | :confirmed => row.boundaries.ice_top
+    :filled | :replaced => none
+  }
 }
 
 // A depth that jumped is marked and not changed, since ice does sometimes ridge or raft overnight.
