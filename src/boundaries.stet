@@ -1,6 +1,8 @@
 // The boundaries that a profile really shows. src/layers.stet proposes them in floating point, and
-// this module keeps only those that the readings bear out, in exact arithmetic.
+// this module keeps only those that the readings bear out, in exact arithmetic. The top of
+// the ice has more to pass, in src/empty_top.stet.
 import ./chain { Celsius, Chain, Meters }
+import ./empty_top { Evidence }
 import ./layers { Bend, Proposal }
 import ./readings { Reading, Sample }
 import ./segments { Point }
@@ -15,12 +17,6 @@ const contrast_reach: Meters = 0.3
 
 // It also needs a good sensor this close on each side, so that it's never placed in a missing line.
 const support_reach: Meters = 0.1
-
-// Neighboring sensors with no good reading are a gap if the first and the last are this far apart.
-const least_gap: Meters = 0.2
-
-// The top of the ice has to be more than this many spacings from every sensor in a gap.
-const gap_clearance = 2
 
 // The top of the ice needs good readings that span this much. A summer profile spans about 2 °C.
 const least_span: Celsius = 2.5
@@ -79,68 +75,42 @@ fn locate_among(samples: [Sample], chain: Chain) -> Boundaries {
   spec confirmed = confirm_all(fit, samples, chain)
   spec is_surface_wrong = wrong_side.is_surface_contradicted(fit, sensors, step)
   spec is_top_wrong = wrong_side.is_top_contradicted(fit, sensors, step)
-    or wrong_side.is_top_from_one_sensor(fit, sensors)
+    or empty_top.is_from_one_sensor(fit, sensors)
+    or empty_top.is_at_the_sea(fit, sensors)
     or (is_surface_wrong and confirmed.ice_top == confirmed.surface)
-  spec is_top_unseen = (confirmed.ice_top == confirmed.surface and confirmed.ice_bottom is none)
-    or (confirmed.ice_top is some(top) and is_beside_a_gap(top, samples, chain))
+  spec is_top_unseen = not shows_heat_flow(samples)
+    or (confirmed.ice_top == confirmed.surface and confirmed.ice_bottom is none)
+    or (confirmed.ice_top is some(top) and empty_top.is_beside_a_gap(top, samples, chain))
 
   // A depth is emptied if a sensor contradicts it, and so is a top that wasn't really seen. No
   // other is emptied with it.
   claim result.surface == if is_surface_wrong { none } else { confirmed.surface }
   claim result.ice_top == if is_top_wrong or is_top_unseen { none } else { confirmed.ice_top }
   claim result.ice_bottom == confirmed.ice_bottom
-  claim if result.ice_top is some(top) { has_no_gap_beside(top, samples, chain, chain.sensors) }
+  claim if result.ice_top is some(top) {
+    empty_top.has_no_gap_beside(top, samples, chain, chain.sensors)
+  }
 
   // No depth is moved from the bend that was checked.
   claim is_unmoved(result.surface, fit.surface)
     and is_unmoved(result.ice_top, fit.ice_top)
     and is_unmoved(result.ice_bottom, fit.ice_bottom)
 
-  spacing = spacing_of(chain)
-  points = points_of(samples, spacing)
-  proposal = layers.propose(points, spacing)
-  var found = confirm_all(proposal, samples, chain)
-
-  // A depth with a sensor on its wrong side is dropped. That comes last, so that it can't hide a
-  // crossing.
-  if wrong_side.has_air_below_surface(proposal, points, spacing) {
-    if found.ice_top == found.surface { found.ice_top = none }
-    found.surface = none
-  }
-
-  if wrong_side.has_ice_above_top(proposal, points, spacing) { found.ice_top = none }
-  if wrong_side.is_top_from_one_sensor(proposal, points) { found.ice_top = none }
-
-  // Bare ice is known by one slope from the air to the sea. If its end wasn't seen, it may be snow.
-  if found.ice_top == found.surface and found.ice_bottom is none { found.ice_top = none }
-
-  // If the top is in a gap, the lines on either side can still meet at its edge.
-  if found.ice_top is some(top) and is_beside_a_gap(top, samples, chain) { found.ice_top = none }
+  evidence = examine(samples, chain)
+  var found = evidence.confirmed
+  if evidence.is_surface_wrong { found.surface = none }
+  if empty_top.find_reason(evidence) is not none { found.ice_top = none }
   found
 }
 
-fn is_beside_a_gap(depth: Meters, samples: [Sample], chain: Chain) -> Bool {
-  claim result or has_no_gap_beside(depth, samples, chain, chain.sensors)
-
-  var first = 0
-  for sample in samples {
-    // The run that begins at `first` follows a good sensor, and those above it have been tried.
-    invariant first == 0 or any above in samples { above.sensor == first - 1 }
-    invariant has_no_gap_beside(depth, samples, chain, first)
-
-    if is_gap_beside(depth, first, sample.sensor - 1, chain) { return true }
-    first = sample.sensor + 1
-  }
-
-  is_gap_beside(depth, first, chain.sensors - 1, chain)
-}
-
-// The sensors from `first` to `last` have no good reading. There may be none of them.
-fn is_gap_beside(depth: Meters, first: Int, last: Int, chain: Chain) -> Bool {
-  spacing = chain.spacing.units
-  (top, bottom) = (spacing * first, spacing * last)
-  bottom - top >= least_gap.units
-    and top - gap_clearance * spacing <= depth.units <= bottom + gap_clearance * spacing
+// The depths are confirmed before any is emptied for another reason, which could hide a crossing.
+fn examine(samples: [Sample], chain: Chain) -> Evidence {
+  spacing = spacing_of(chain)
+  points = points_of(samples, spacing)
+  proposal = layers.propose(points, spacing)
+  confirmed = confirm_all(proposal, samples, chain)
+  is_surface_wrong = wrong_side.has_air_below_surface(proposal, points, spacing)
+  Evidence { chain, samples, spacing, points, proposal, confirmed, is_surface_wrong }
 }
 
 fn spacing_of(chain: Chain) -> F64 { F64(chain.spacing.units) / 1000.0 }
@@ -153,7 +123,7 @@ fn points_of(samples: [Sample], spacing: F64) -> List<Point> {
 }
 
 fn confirm_all(proposal: Proposal, samples: [Sample], chain: Chain) -> Boundaries {
-  var found = Boundaries {
+  found = Boundaries {
     surface: confirm(proposal.surface?.depth, samples, chain),
     ice_top: confirm(proposal.ice_top?.depth, samples, chain),
     ice_bottom: confirm(proposal.ice_bottom?.depth, samples, chain),
@@ -161,11 +131,10 @@ fn confirm_all(proposal: Proposal, samples: [Sample], chain: Chain) -> Boundarie
 
   // If two boundaries cross, nothing says which of them is wrong.
   if found.is_crossed() {
-    return Boundaries { surface: none, ice_top: none, ice_bottom: none }
+    Boundaries { surface: none, ice_top: none, ice_bottom: none }
+  } else {
+    found
   }
-
-  if proposal.is_top_at_the_sea or not shows_heat_flow(samples) { found.ice_top = none }
-  found
 }
 
 // Such a profile gives no thickness. The mark `uniform` goes by another span.
@@ -178,7 +147,7 @@ pub fn is_too_uniform(profile: [Reading]) -> Bool {
 // The top of the ice shows by the heat that flows up through it from the sea. Without that, a bend
 // is only how far a night's cold has gone into wet snow. It takes a reading that's colder than the
 // sea, and a wide enough span.
-fn shows_heat_flow(samples: [Sample]) -> Bool {
+pub fn shows_heat_flow(samples: [Sample]) -> Bool {
   coldest = samples.min_by(sample => sample.temperature) else return false
   coldest.temperature < readings.coldest_seawater
     and samples.any(sample => sample.temperature >= least_span + coldest.temperature)
@@ -233,18 +202,6 @@ spec fn is_between(
 spec fn are_good_in(samples: [Sample], profile: [Reading]) -> Bool {
   every sample in samples {
     sample.sensor < profile.size and profile[sample.sensor] == :good(sample.temperature)
-  }
-}
-
-// This looks at every run of sensors above the sensor `end`.
-spec fn has_no_gap_beside(depth: Meters, samples: [Sample], chain: Chain, end: Int) -> Bool {
-  spacing = chain.spacing.units
-  every first in 0..end {
-    every last in first..end {
-      (any sample in samples { first <= sample.sensor <= last })
-        or spacing * last - spacing * first < 200
-        or not (spacing * first - 2 * spacing <= depth.units <= spacing * last + 2 * spacing)
-    }
   }
 }
 

@@ -422,3 +422,25 @@ test "one cold sensor at the bottom of the ice, or just under it, doesn't make t
   air = List.filled(4, lower_chain[0] - 2)
   expect locate_values(air + lower_chain, 0.2).ice_top is none
 }
+
+// Why the top is emptied in a profile whose values are written as in a log.
+fn reason_for(values: Str, spacing: chain.Spacing) -> empty_top.Reason? {
+  profile = values.split(',').map(value => Reading.of(Celsius.read(value)))
+  whole_chain = Chain { sensors: profile.size, per_line: profile.size, spacing }
+  empty_top.find_reason(examine(readings.good_samples(profile), whole_chain))
+}
+
+test "each reason for an empty top has a profile that shows it" {
+  sea = ",-1.8,-1.8,-1.8,-1.8"
+  ice = ",-9,-8,-7,-6,-5,-4,-3" + sea
+  expect reason_for("-24,-24,-24,-24,-17,-10{ice}", 0.1) is none
+  expect reason_for("-2.4,-2.4,-2.4,-1.4,-0.4,-0.2,0,0.2,0.4", 0.1) == :too_uniform
+  expect reason_for("-35.43,-35.43,-35.41,-35.4,-21.8,-17.12,-12.5,,-3.08,-1.84,-1.81", 0.2)
+    == :at_the_sea
+  expect reason_for("-12,-12,-12,-12,-10{ice}", 0.1) == :at_wrong_surface
+  expect reason_for("-9,-9,-9,-9,-10{ice}", 0.1) == :ice_above
+  expect reason_for("-14,-14,-14,-13,-12,-14,-10{ice}", 0.1) == :from_one_sensor
+  expect reason_for("-21.9,-21.9,-21.9,-20.4,-17.4,-14.4,-11.4,-8.4,,,,,,,,{sea}{sea}", 0.1)
+    == :bare_without_bottom
+  expect reason_for("-24,-24,-24,-24,-17,-10,-9,,,,-5,-4,-3{sea}", 0.1) == :beside_a_gap
+}

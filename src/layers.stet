@@ -12,8 +12,8 @@ pub data Proposal {
   surface: Bend?,
   ice_top: Bend?,
   ice_bottom: Bend?,
-  is_bare: Bool = false,            // The top of the ice is the surface's own bend.
-  is_top_at_the_sea: Bool = false,  // The top of the ice may really be its bottom.
+  is_bare: Bool = false,  // The top of the ice is the surface's own bend.
+  top_of_slope: F64?,     // Where the temperature first changes in earnest, even with no surface.
 }
 
 // The corner below the segment at `index`. Its depth is in meters.
@@ -39,7 +39,7 @@ pub const air_scatter = 0.6
 pub const layer_noise = 0.3
 
 // Without a bend for the top of the ice, a thinner layer than this might be snow on warm ice.
-const deepest_snow = 0.6
+pub const deepest_snow = 0.6
 
 // Neighboring slopes that are within this ratio of each other may be in one material.
 const smooth_ratio = 1.8
@@ -71,15 +71,10 @@ pub fn propose(points: [Point], spacing: F64) -> Proposal {
       and is_corner(bend, points, spacing)
   })
 
-  var proposal = Proposal {
-    surface,
-    ice_top,
-    ice_bottom: bottom,
-    is_top_at_the_sea: ice_top is some(top) and is_at_the_sea(top, lines, points),
-  }
-
+  top_of_slope = lines.first_where(line => rise(line) >= least_rise)?.top
+  var proposal = Proposal { surface, ice_top, ice_bottom: bottom, top_of_slope }
   if ice_top is not none { return proposal }
-  if bottom is some(bend) and bend.depth - top_of_slope(lines, bend.depth) < deepest_snow {
+  if bottom is some(bend) and bend.depth - (top_of_slope else bend.depth) < deepest_snow {
     return Proposal { ..proposal, ice_bottom: none }
   }
 
@@ -111,11 +106,6 @@ fn fit_each_run(points: [Point], spacing: F64) -> List<Segment> {
 
 fn is_too_far_to_bridge(top: F64, bottom: F64, spacing: F64) -> Bool {
   bottom - top > longest_bridge + spacing
-}
-
-// Where the temperature first changes in earnest, which is known even if the surface isn't.
-fn top_of_slope(lines: [Segment], bottom: F64) -> F64 {
-  lines.first_where(line => rise(line) >= least_rise)?.top else bottom
 }
 
 fn rise(line: Segment) -> F64 { line.slope.abs() * (line.bottom - line.top) }
@@ -177,23 +167,6 @@ fn air_above(surface: Bend, points: [Point]) -> List<Point> {
   points.filter(point => point.depth <= surface.upper.bottom)
 }
 
-// A short line through the first sensors of the sea can slope enough to pass for ice. But then the
-// slope above it runs down to the sea, and if that's too thick to be snow, it's the ice's.
-fn is_at_the_sea(top: Bend, lines: [Segment], points: [Point]) -> Bool {
-  beneath = points.filter(point => point.depth >= top.lower.top)
-
-  // If the first is still on the slope above, a cold second one could be all of the bend.
-  off_slope = (beneath[0].temperature - top.upper.temperature_at(beneath[0].depth)).abs()
-  needed = if off_slope <= layer_noise { 3 } else { 2 }
-  in_ice = beneath.first_items(needed).count(point => not is_seawater(point.temperature))
-  if in_ice == needed { return false }
-
-  // On a coarse chain, the slope may begin well above its first sensor.
-  first_on_slope = top_of_slope(lines, top.depth)
-  start = points.last_where(point => point.depth < first_on_slope)?.depth else first_on_slope
-  top.depth - start >= deepest_snow
-}
-
 // Heat has to be flowing up on both sides, since a thaw soaking down into the snow makes a bend
 // that looks the same. Nothing in the ice is nearly as steep as the snow.
 fn is_ice_top(bend: Bend, ice: [Segment]) -> Bool {
@@ -243,6 +216,6 @@ pub fn mean_temperature(points: [Point]) -> F64 {
   points.sum(point => point.temperature) / F64(points.size)
 }
 
-fn is_seawater(temperature: F64) -> Bool {
+pub fn is_seawater(temperature: F64) -> Bool {
   chain.Celsius.from_float(temperature, :half_even) is some(exact) and readings.is_seawater(exact)
 }

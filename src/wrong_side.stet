@@ -5,7 +5,7 @@ import ./layers { Bend, Proposal, air_scatter, air_temperature, layer_noise }
 import ./segments { Point, Segment }
 
 // A sensor that's more than this many °C off the ice's line shows that the ice has ended.
-const ice_scatter = 0.6
+pub const ice_scatter = 0.6
 
 // A sensor is at a boundary, and belongs to both layers, if it's within `boundary_width` meters of
 // it, or if the layer across it isn't a better match than its own by `telling_margin` °C.
@@ -15,9 +15,6 @@ const telling_margin = 0.15
 // This many meters below the surface, even the gentlest snow would differ from the air by more than
 // `layer_noise`. So a sensor there isn't at the surface, however well the snow's line matches it.
 const surface_width = 0.04
-
-// How many sensors above a cold one have to be on the ice's line to show that it's in the ice too.
-const ice_witnesses = 2
 
 // Snow that's too thin for a line of its own leaves a step, so the line beneath it meets the air's
 // too high up.
@@ -105,25 +102,12 @@ fn on_ice_line_above(top: Bend, points: [Point], spacing: F64) -> List<Point> {
   found
 }
 
-// One sensor that reads too cold, though not cold enough to be a spike, begins a short line that's
-// as steep as snow. But snow doesn't come back to the ice's line further up.
-pub fn is_top_from_one_sensor(proposal: Proposal, points: [Point]) -> Bool {
-  top = proposal.ice_top else return false
-  above = points.filter(point => point.depth < top.upper.top)
-  beneath = points.filter(point => top.upper.top < point.depth <= top.upper.bottom)
-  not proposal.is_bare
-    and not above.is_empty()
-    and (above.last_items(ice_witnesses) + beneath).all(
-      point => off_line(point, top.lower) <= ice_scatter
-    )
-}
-
 // On a fine chain the boundary narrows, so that it never holds two sensors.
 fn is_past_boundary(distance: F64, spacing: F64) -> Bool {
   distance > min(boundary_width, spacing / 2.0)
 }
 
-fn off_line(point: Point, line: Segment) -> F64 {
+pub fn off_line(point: Point, line: Segment) -> F64 {
   (point.temperature - line.temperature_at(point.depth)).abs()
 }
 
