@@ -52,6 +52,20 @@ spec fn keeps_values(history: [List<Reading>], profiles: [Profile]) -> Bool {
   history.size == profiles.size and every at, row in history { is_reading_of(row, profiles[at]) }
 }
 
+// Every reading keeps its value, and any that's judged differently is now of the allowed kind.
+spec fn changes_only_to(
+  before: [List<Reading>],
+  after: [List<Reading>],
+  is_allowed: fn(Reading) -> Bool,
+) -> Bool {
+  after.size == before.size and every at, row in after {
+    row.size == before[at].size and every sensor, reading in row {
+      reading.value() == before[at][sensor].value()
+        and (reading == before[at][sensor] or is_allowed(reading))
+    }
+  }
+}
+
 // The sensor has this value, and one beneath it reads at least 1 °C colder. That one is within
 // 0.2 m, or is the first that's past it.
 spec fn has_colder_beneath(profile: Profile, chain: Chain, sensor: Int, held: Celsius) -> Bool {
@@ -125,7 +139,7 @@ pub fn screen(profiles: [Profile], chain: Chain, min_repeats: Repeats) -> List<L
 
     for hold in holds(history, sensor) {
       if hold.profiles.size >= min_repeats and is_stuck(hold, history, chain, min_repeats) {
-        for at in hold.profiles { history[at][sensor] = :stuck(hold.temperature) }
+        mark(edit history, hold, :stuck(hold.temperature))
       }
     }
   }
@@ -151,13 +165,11 @@ pub fn screen(profiles: [Profile], chain: Chain, min_repeats: Repeats) -> List<L
 
 fn mark_by_moves_beneath(edit history: [List<Reading>], sensor: Size, min_repeats: Repeats) {
   // It changes no value, and leaves alone whatever reads seawater.
-  claim history.size == (old history).size and every at, row in history {
-    row.size == (old history)[at].size and every place, reading in row {
-      reading.value() == (old history)[at][place].value()
-        and (reading == (old history)[at][place]
-          or (reading is :stuck(held) and not (-2.5 <= held <= -1)))
-    }
-  }
+  claim changes_only_to(
+    old history,
+    history,
+    reading => reading is :stuck(held) and not (-2.5 <= held <= -1),
+  )
 
   for hold in holds(history, sensor) {
     first = history[hold.profiles[0]]
@@ -165,7 +177,7 @@ fn mark_by_moves_beneath(edit history: [List<Reading>], sensor: Size, min_repeat
         and first[sensor] is not :stuck(_)
         and not may_be_freezing_or_melting(hold.temperature)
         and widest_move(hold, history, 1, first.size - 1 - sensor, min_repeats) >= telling_move {
-      for at in hold.profiles { history[at][sensor] = :stuck(hold.temperature) }
+      mark(edit history, hold, :stuck(hold.temperature))
     }
   }
 }
@@ -174,12 +186,7 @@ fn mark_by_moves_beneath(edit history: [List<Reading>], sensor: Size, min_repeat
 // whether it marked anything that wasn't stuck already.
 fn mark_false_melts(edit history: [List<Reading>], sensor: Size, min_repeats: Repeats) -> Bool {
   // It changes no value, and leaves alone whatever reads seawater.
-  claim history.size == (old history).size and every at, row in history {
-    row.size == (old history)[at].size and every place, reading in row {
-      reading.value() == (old history)[at][place].value()
-        and (reading == (old history)[at][place] or (reading is :stuck(held) and held > -1))
-    }
-  }
+  claim changes_only_to(old history, history, reading => reading is :stuck(held) and held > -1)
 
   var last_trusted: Temperature? = none, has_found = false
   for hold in holds(history, sensor) {
@@ -191,7 +198,7 @@ fn mark_false_melts(edit history: [List<Reading>], sensor: Size, min_repeats: Re
         and last_trusted is some(before)
         and telling_step + before <= hold.temperature
         and readings.shows_hard_frost(first[..sensor]) {
-      for at in hold.profiles { history[at][sensor] = :stuck(hold.temperature) }
+      mark(edit history, hold, :stuck(hold.temperature))
       has_found = true
     } else if hold.profiles.any(at => history[at][sensor] is :good(_)) {
       last_trusted = hold.temperature
@@ -206,12 +213,7 @@ fn mark_false_melts(edit history: [List<Reading>], sensor: Size, min_repeats: Re
 // that holds seawater is kept, since it shows where the sea is.
 fn set_aside_sudden_holds(edit history: [List<Reading>], sensor: Size, min_repeats: Repeats) {
   // It changes no value, and calls nothing stuck.
-  claim history.size == (old history).size and every at, row in history {
-    row.size == (old history)[at].size and every place, reading in row {
-      reading.value() == (old history)[at][place].value()
-        and (reading is :spike(_) or reading == (old history)[at][place])
-    }
-  }
+  claim changes_only_to(old history, history, reading => reading is :spike(_))
 
   found = holds(history, sensor)
   for index, hold in found {
@@ -222,10 +224,20 @@ fn set_aside_sudden_holds(edit history: [List<Reading>], sensor: Size, min_repea
     is_sudden = found[max(index - 1, 0)..min(index + 2, found.size)].any(
       other => differ(other.temperature, hold.temperature, jump)
     )
-    if is_sudden {
-      for at in hold.profiles { history[at][sensor] = :spike(hold.temperature) }
+    if is_sudden { mark(edit history, hold, :spike(hold.temperature)) }
+  }
+}
+
+// Gives the hold's sensor this verdict, in each of the hold's profiles.
+fn mark(edit history: [List<Reading>], hold: Hold, verdict: Reading) {
+  claim history.size == (old history).size and every at, row in history {
+    row.size == (old history)[at].size and every sensor, reading in row {
+      reading == (old history)[at][sensor]
+        or (reading == verdict and sensor == hold.sensor and hold.profiles.has(at))
     }
   }
+
+  for at in hold.profiles { history[at][hold.sensor] = verdict }
 }
 
 fn holds(history: [List<Reading>], sensor: Size) -> List<Hold> {
