@@ -8,6 +8,7 @@ pub type Reading =
   | good(Temperature)
   | spike(Temperature)
   | stuck(Temperature)
+  | set_aside(Temperature)  // This only lasts while src/screening.stet looks for stuck sensors.
   | out_of_range(Celsius)
   | missing
 
@@ -47,6 +48,7 @@ pub fn Reading.of(value: Celsius?) -> Reading {
 pub fn Reading.value(self) -> Celsius? {
   match self {
     :good(temperature) | :spike(temperature) | :stuck(temperature) => temperature
+    :set_aside(temperature) => temperature
     :out_of_range(logged) => logged
     :missing => none
   }
@@ -61,6 +63,7 @@ pub fn Reading.status(self) -> Str {
     :good(_) => "good"
     :spike(_) => "spike"
     :stuck(_) => "stuck"
+    :set_aside(_) => "set_aside"
     :out_of_range(_) => "out_of_range"
     :missing => "missing"
   }
@@ -102,8 +105,8 @@ pub proof fn same_good_samples(a: [Reading], b: [Reading]) {
   claim good_samples(a) == good_samples(b)
 }
 
-// Judges the spikes afresh. It takes out the worst first, since a spike makes its neighbors look
-// wrong too.
+// Judges afresh which readings are spikes, including those that were set aside. It takes out the
+// worst first, since a spike makes its neighbors look wrong too.
 pub fn mark_spikes(edit readings: [Reading]) {
   claim every sensor, reading in readings { reading.value() == (old readings)[sensor].value() }
   claim every sensor, reading in readings {
@@ -112,8 +115,10 @@ pub fn mark_spikes(edit readings: [Reading]) {
     }
   }
 
+  claim every reading in readings { reading is not :set_aside(_) }
+
   for edit reading in readings {
-    if reading is :spike(temperature) { reading = :good(temperature) }
+    if reading is :spike(temperature) | :set_aside(temperature) { reading = :good(temperature) }
   }
 
   loop {

@@ -125,6 +125,11 @@ pub fn screen(profiles: [Profile], chain: Chain, min_repeats: Repeats) -> List<L
   // A sensor that reads seawater is only called stuck if two profiles show ice beneath it.
   claim spares_the_sea(result, profiles, chain)
 
+  // Whatever was set aside has been judged.
+  claim every row in result {
+    every reading in row { reading is not :set_aside(_) }
+  }
+
   var history = profiles.map(profile => profile.temperatures.map(value => Reading.of(value)))
 
   // Spikes are marked first so that they can't count against a neighbor.
@@ -208,12 +213,12 @@ fn mark_false_melts(edit history: [List<Reading>], sensor: Size, min_repeats: Re
   has_found
 }
 
-// A sensor that jumps to a value and holds it, or holds one and jumps away, may have failed. Until
-// it's judged, it's treated as a spike, so that its jump can't count against a steady neighbor. One
-// that holds seawater is kept, since it shows where the sea is.
+// A sensor that jumps to a value and holds it, or holds one and jumps away, may have failed. It's
+// set aside until it's judged, so that its jump can't count against a steady neighbor. One that
+// holds seawater is kept, since it shows where the sea is.
 fn set_aside_sudden_holds(edit history: [List<Reading>], sensor: Size, min_repeats: Repeats) {
   // It changes no value, and calls nothing stuck.
-  claim changes_only_to(old history, history, reading => reading is :spike(_))
+  claim changes_only_to(old history, history, reading => reading is :set_aside(_))
 
   found = holds(history, sensor)
   for index, hold in found {
@@ -224,7 +229,7 @@ fn set_aside_sudden_holds(edit history: [List<Reading>], sensor: Size, min_repea
     is_sudden = found[max(index - 1, 0)..min(index + 2, found.size)].any(
       other => differ(other.temperature, hold.temperature, jump)
     )
-    if is_sudden { mark(edit history, hold, :spike(hold.temperature)) }
+    if is_sudden { mark(edit history, hold, :set_aside(hold.temperature)) }
   }
 }
 
@@ -251,7 +256,8 @@ fn holds(history: [List<Reading>], sensor: Size) -> List<Hold> {
 
   var found = List<Hold>()
   for at, row in history {
-    (:good(temperature) | :spike(temperature) | :stuck(temperature)) = row[sensor] else continue
+    (:good(temperature) | :spike(temperature) | :stuck(temperature) | :set_aside(temperature)) =
+      row[sensor] else continue
     if found.last()?.temperature == temperature {
       found[found.size - 1].profiles.push(at)
     } else {
