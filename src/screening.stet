@@ -2,6 +2,8 @@
 //
 // Repeating a value isn't enough to be stuck, since the sea holds a healthy sensor at one
 // temperature for months. The sensors around it have to show that it should have moved.
+part screening/moves
+
 import ./assembly { Profile }
 import ./chain { Celsius, Chain, Meters }
 import ./readings { Reading, Temperature }
@@ -39,8 +41,6 @@ const sea_witnesses = 3
 // One sensor's value, and the consecutive profiles that gave it. A profile in which the sensor is
 // missing or out of range is skipped, and doesn't end the hold.
 data Hold { sensor: Size, temperature: Temperature, profiles: List<Size> }
-
-data Spread { low: Celsius, high: Celsius }
 
 // Each sensor has its own value, in its own place.
 pub spec fn is_reading_of(row: [Reading], profile: Profile) -> Bool {
@@ -178,12 +178,14 @@ fn mark_by_moves_beneath(edit history: [List<Reading>], sensor: Size, min_repeat
 
   for hold in holds(history, sensor) {
     first = history[hold.profiles[0]]
-    if hold.profiles.size >= min_repeats
-        and first[sensor] is not :stuck(_)
-        and not may_be_freezing_or_melting(hold.temperature)
-        and widest_move(hold, history, 1, first.size - 1 - sensor, min_repeats) >= telling_move {
-      mark(edit history, hold, :stuck(hold.temperature))
+    if hold.profiles.size < min_repeats
+        or first[sensor] is :stuck(_)
+        or may_be_freezing_or_melting(hold.temperature) {
+      continue
     }
+
+    below = find_move(hold, history, :down, first.size - 1 - sensor, :judged(min_repeats))
+    if has_moved(below, telling_move) { mark(edit history, hold, :stuck(hold.temperature)) }
   }
 }
 
@@ -276,22 +278,22 @@ fn is_stuck(hold: Hold, history: [List<Reading>], chain: Chain, min_repeats: Rep
 
   is_seawater = readings.is_seawater(hold.temperature)
   reach = if is_seawater { sea_reach.units.ceil_div(chain.spacing.units) } else { chain.sensors }
-  below = nearest_change_below(hold, history, min(reach, chain.sensors - 1 - hold.sensor))
+  below = find_move(hold, history, :down, min(reach, chain.sensors - 1 - hold.sensor), :unjudged)
 
   // Freezing or melting can hold a sensor still whatever happens above it, but not with colder ice
   // changing right beneath it.
   if may_be_freezing_or_melting(hold.temperature) {
-    return below is some(spread)
+    return below is some(move)
       and has_moved(below, telling_move)
-      and spread.low + telling_step <= hold.temperature
+      and move.low + telling_step <= hold.temperature
       and (not is_seawater or has_ice_beneath_twice(hold, history, reach))
   }
 
   if has_moved(below, telling_move) { return true }
 
-  above = widest_move(hold, history, -1, hold.sensor, min_repeats)
-  above >= snow_move
-    or (above >= telling_move and not is_on_steady_ice(hold, below, history, chain))
+  above = find_move(hold, history, :up, hold.sensor, :judged(min_repeats))
+  has_moved(above, snow_move)
+    or (has_moved(above, telling_move) and not is_on_steady_ice(hold, below, history, chain))
 }
 
 // The sea holds a sensor still for months, so one bad profile mustn't condemn it for all that time.
@@ -308,46 +310,9 @@ fn may_be_freezing_or_melting(temperature: Celsius) -> Bool {
   readings.coldest_seawater <= temperature <= warmest_melt
 }
 
-// How far the nearest working sensor in a direction moved during the hold. Those sensors have to
-// have been judged already.
-//
-// If one changed, or is mostly trusted, what happened beyond it doesn't count. One in the sea is
-// passed over, since it never changes. But a sensor says nothing of a stretch in which it had
-// failed, so there the search goes on.
-fn widest_move(
-  hold: Hold,
-  history: [List<Reading>],
-  direction: Int,
-  reach: Int,
-  min_repeats: Repeats,
-) -> Celsius {
-  var widest: Celsius = 0
-  var stretches: List<[Size]> = [hold.profiles]
-  for distance in 1..=reach {
-    neighbor = hold.sensor + direction * distance
-    var unseen = List<[Size]>()
-    for stretch in stretches {
-      values = stretch.filter_map(at => history[at][neighbor].if_good())
-      move = spread_of(values).map(spread => spread.high - spread.low) else 0
-      widest = max(widest, move)
-      if move > 0 or values.count(value => not readings.is_seawater(value)) * 2 > stretch.size {
-        failures = stretch.split_where(at => history[at][neighbor] is :good(_))
-        unseen.append(failures.filter(failure => failure.size >= min_repeats))
-      } else {
-        unseen.push(stretch)
-      }
-    }
-
-    if unseen.is_empty() { break }
-    stretches = unseen
-  }
-
-  widest
-}
-
-fn is_on_steady_ice(hold: Hold, below: Spread?, history: [List<Reading>], chain: Chain) -> Bool {
+fn is_on_steady_ice(hold: Hold, below: Move?, history: [List<Reading>], chain: Chain) -> Bool {
   if has_moved(below, steady_move) { return false }
-  if below is some(spread) and spread.high < readings.coldest_seawater { return true }
+  if below is some(move) and move.high < readings.coldest_seawater { return true }
 
   // No ice changed at all, so only its shape tells it from a block that's stuck at a wrong value.
   hold.profiles.any(at => is_ice_down_to_the_sea(history[at][hold.sensor + 1..], chain))
@@ -365,25 +330,6 @@ fn is_ice_down_to_the_sea(beneath: [Reading], chain: Chain) -> Bool {
   }
 
   sea > 0
-}
-
-fn has_moved(side: Spread?, least: Celsius) -> Bool {
-  side is some(spread) and spread.high - spread.low >= least
-}
-
-// Finds the nearest sensor beneath that changed at all during the hold, which looks past the rest
-// of a block that stuck together.
-fn nearest_change_below(hold: Hold, history: [List<Reading>], reach: Int) -> Spread? {
-  for distance in 1..=reach {
-    values = hold.profiles.filter_map(at => history[at][hold.sensor + distance].if_good())
-    if spread_of(values) is some(spread) and spread.low < spread.high { return spread }
-  }
-
-  none
-}
-
-fn spread_of(values: [Temperature]) -> Spread? {
-  Spread { low: try values.min(), high: try values.max() }
 }
 
 // Nothing moves in the sea, so a sensor that's stuck there shows only by its value.
