@@ -132,33 +132,31 @@ pub fn screen(profiles: [Profile], chain: Chain, min_repeats: Repeats) -> List<L
 
   var history = profiles.map(profile => profile.temperatures.map(value => Reading.of(value)))
 
-  // Spikes are marked first so that they can't count against a neighbor.
-  for edit row in history { readings.mark_spikes(edit row) }
-
+  // Each pass goes by the readings that the earlier ones left as good, so their order matters.
+  //
+  // 1 and 2. Spikes and sudden jumps go first, or they'd count as moves against a steady neighbor.
+  mark_spikes(edit history)
   for sensor in 0..chain.sensors { set_aside_sudden_holds(edit history, sensor, min_repeats) }
 
-  // This goes from the top down, so that a search upward can look past stuck sensors.
+  // 3. Most stuck sensors are found from the top down, so that those above each are judged already.
   for sensor in 0..chain.sensors {
     // Marking a sensor changes no value, and spares the sea.
     invariant keeps_values(history, profiles) and spares_the_sea(history, profiles, chain)
 
-    for hold in holds(history, sensor) {
-      if hold.profiles.size >= min_repeats and is_stuck(hold, history, chain, min_repeats) {
-        mark(edit history, hold, :stuck(hold.temperature))
-      }
-    }
+    mark_by_surroundings(edit history, sensor, chain, min_repeats)
   }
 
-  // On the way down, the sensors beneath hadn't been judged yet, so a stuck one could hide a move.
+  // 4. The sensors beneath weren't judged in that pass, so one that changed and then stuck could
+  // hide a move further down. So the search downward is made again, from the bottom up.
   for sensor in reverse 0..chain.sensors {
     mark_by_moves_beneath(edit history, sensor, min_repeats)
   }
 
+  // 5. With the stuck sensors gone, a spike or a reading that was set aside may be good after all.
+  // False melts are found by good readings, so they come after that. Each one that's found can
+  // change which readings are spikes, so the two take turns until there are no more.
   loop {
-    // With the stuck sensors gone, a neighbor that looked like a spike may be fine after all.
-    for edit row in history { readings.mark_spikes(edit row) }
-
-    // This comes last, since it goes by which readings are good, and only now is none set aside.
+    mark_spikes(edit history)
     var has_found = false
     for sensor in 0..chain.sensors {
       if mark_false_melts(edit history, sensor, min_repeats) { has_found = true }
@@ -168,6 +166,52 @@ pub fn screen(profiles: [Profile], chain: Chain, min_repeats: Repeats) -> List<L
   }
 }
 
+fn mark_spikes(edit history: [List<Reading>]) {
+  for edit row in history { readings.mark_spikes(edit row) }
+}
+
+// A sensor that jumps to a value and holds it, or holds one and jumps away, may have failed. It's
+// set aside until it's judged, so that its jump can't count against a steady neighbor. One that
+// holds seawater is kept, since it shows where the sea is.
+fn set_aside_sudden_holds(edit history: [List<Reading>], sensor: Size, min_repeats: Repeats) {
+  // It changes no value, and calls nothing stuck.
+  claim changes_only_to(old history, history, reading => reading is :set_aside(_))
+
+  found = holds(history, sensor)
+  for index, hold in found {
+    if readings.is_seawater(hold.temperature) { continue }
+
+    // Weather makes small jumps between values that don't last.
+    jump = if hold.profiles.size < min_repeats { glaring_step } else { telling_move }
+    is_sudden = found[max(index - 1, 0)..min(index + 2, found.size)].any(
+      other => differ(other.temperature, hold.temperature, jump)
+    )
+    if is_sudden { mark(edit history, hold, :set_aside(hold.temperature)) }
+  }
+}
+
+// Marks each of a sensor's holds that its neighbors give away, or that's wrong for the sea.
+fn mark_by_surroundings(
+  edit history: [List<Reading>],
+  sensor: Size,
+  chain: Chain,
+  min_repeats: Repeats,
+) {
+  // It changes no value, and spares the sea.
+  claim every profiles: List<Profile> {
+    if keeps_values(old history, profiles) and spares_the_sea(old history, profiles, chain) {
+      keeps_values(history, profiles) and spares_the_sea(history, profiles, chain)
+    }
+  }
+
+  for hold in holds(history, sensor) {
+    if hold.profiles.size >= min_repeats and is_stuck(hold, history, chain, min_repeats) {
+      mark(edit history, hold, :stuck(hold.temperature))
+    }
+  }
+}
+
+// Marks each hold that's given away by a move beneath it. Those sensors have to be judged already.
 fn mark_by_moves_beneath(edit history: [List<Reading>], sensor: Size, min_repeats: Repeats) {
   // It changes no value, and leaves alone whatever reads seawater.
   claim changes_only_to(
@@ -213,26 +257,6 @@ fn mark_false_melts(edit history: [List<Reading>], sensor: Size, min_repeats: Re
   }
 
   has_found
-}
-
-// A sensor that jumps to a value and holds it, or holds one and jumps away, may have failed. It's
-// set aside until it's judged, so that its jump can't count against a steady neighbor. One that
-// holds seawater is kept, since it shows where the sea is.
-fn set_aside_sudden_holds(edit history: [List<Reading>], sensor: Size, min_repeats: Repeats) {
-  // It changes no value, and calls nothing stuck.
-  claim changes_only_to(old history, history, reading => reading is :set_aside(_))
-
-  found = holds(history, sensor)
-  for index, hold in found {
-    if readings.is_seawater(hold.temperature) { continue }
-
-    // Weather makes small jumps between values that don't last.
-    jump = if hold.profiles.size < min_repeats { glaring_step } else { telling_move }
-    is_sudden = found[max(index - 1, 0)..min(index + 2, found.size)].any(
-      other => differ(other.temperature, hold.temperature, jump)
-    )
-    if is_sudden { mark(edit history, hold, :set_aside(hold.temperature)) }
-  }
 }
 
 // Gives the hold's sensor this verdict, in each of the hold's profiles.
